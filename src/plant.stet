@@ -1,0 +1,76 @@
+// The mixer's bowl and scales, and which scale an ingredient goes on.
+import json { Json }
+import ./card { BatchNumber, DoseSteps, ScaleNumber, max_dose_steps }
+import ./shares
+import ./weights { Grams, Kilograms, Load, Milligrams }
+
+const hand_number = 0
+
+pub type Step = Grams where 0 < it <= 10_000, "must be above 0, and at most 10000"
+
+// Since the most that a scale weighs is twice the least or more, any weight from its least upward
+// can be divided into loads that it takes.
+pub data Scale { number: ScaleNumber, name: Text, step_g: Step, min_kg: Load, max_kg: Load }
+  where min_kg.units % step_g.units == 0, "min_kg must be a whole number of steps",
+    max_kg.units % step_g.units == 0, "max_kg must be a whole number of steps",
+    max_kg >= min_kg * 2, "max_kg must be at least twice min_kg",
+    max_kg.units <= step_g.units * max_dose_steps, "max_kg must be at most 65535 steps"
+
+pub data Plant { bowl_kg: Load, hand_step_g: Step, scales: List<Scale> }
+  where scales.all(scale => scale.number != hand_number), "scale 0 is kept for hand additions",
+    scales.all(scale => scales.count(other => other.number == scale.number) == 1),
+    "two scales have the same number"
+
+pub Plant is Json
+
+pub fn Scale.is_hand(self) -> Bool { @number == hand_number }
+
+// The milligrams in one step.
+pub fn Scale.step(self) -> Int { @step_g.units }
+
+// How many loads it takes to weigh this many steps.
+pub fn Scale.load_count(self, steps: Size) -> Size { steps.ceil_div(@max_kg.units / @step()) }
+
+// The loads are equal, as full ones could leave a remainder that's too light for the scale.
+pub fn Scale.loads(self, steps: Size) -> List<Size> {
+  require steps >= @min_kg.units / @step()
+  claim result.sum() == steps and result.size == @load_count(steps)
+  claim every load in result { @min_kg.units <= load * @step_g.units <= @max_kg.units }
+
+  shares.split(steps, @load_count(steps))
+}
+
+// Whether each batch's part of this weight is heavy enough for the scale.
+pub fn Scale.can_weigh(self, weight: Milligrams, batches: BatchNumber) -> Bool {
+  weight >= @min_kg.units * batches
+}
+
+// A card treats hand additions as one more scale, which weighs anything from a single step.
+pub fn Plant.hand(self) -> Scale {
+  step = @hand_step_g.units
+  Scale {
+    number: hand_number,
+    name: "by hand",
+    step_g: @hand_step_g,
+    min_kg: Kilograms.units(step),
+    max_kg: Kilograms.units(step * max_dose_steps),
+  }
+}
+
+// Chooses where to weigh an ingredient, given its weight in the whole order. Dosing steps are
+// scarce, so the scale that needs the fewest loads wins, and then the finest.
+pub fn Plant.scale_for(self, weight: Milligrams, batches: BatchNumber) -> Scale {
+  claim result.is_hand() == every scale in @scales { weight < scale.min_kg.units * batches }
+  claim if result.is_hand() {
+    result == @hand()
+  } else {
+    @scales.has(result) and weight >= result.min_kg.units * batches
+  }
+
+  best = @scales.filter(scale => scale.can_weigh(weight, batches)).min_by(scale => {
+    largest_share = (weight / scale.step()).ceil_div(batches)
+    (scale.load_count(largest_share), scale.step())
+  })
+
+  best else @hand()
+}

@@ -1,0 +1,14 @@
+// The files in examples/, for other tests to use.
+import json
+import ./plant { Plant }
+
+pub const plant_json: [u8] = embed "../examples/plant.json"
+
+pub fn sample_plant() -> Plant { json.decode_strict<Plant>(plant_json) }
+
+// Returns a sample with one piece of its text replaced.
+pub fn edited(sample: [u8], from: Str, to: Str) -> Text {
+  text = sample.utf8_lossy()
+  expect text.count(from) == 1
+  text.replace(from, to)
+}
