@@ -1,10 +1,13 @@
 // The files in examples/, for other tests to use.
 import json
+import ./order { Order }
 import ./plant { Plant }
 
 pub const plant_json: [u8] = embed "../examples/plant.json"
+pub const order_json: [u8] = embed "../examples/country.json"
 
 pub fn sample_plant() -> Plant { json.decode_strict<Plant>(plant_json) }
+pub fn sample_order() -> Order { json.decode_strict<Order>(order_json) }
 
 // Returns a sample with one piece of its text replaced.
 pub fn edited(sample: [u8], from: Str, to: Str) -> Text {

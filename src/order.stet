@@ -1,0 +1,61 @@
+// An order in bakers' percentages, and the weights that they stand for.
+import json { Json }
+import ./card { IngredientCode, Product }
+import ./weights { Load, Milligrams }
+
+type FourPlaces = Decimal(4)
+pub type Percent = FourPlaces where 0 <= it <= 1000, "must be 0 to 1000"
+
+// Both percentages are of the total flour, and `percent` includes what's `in_starter`.
+pub data Ingredient {
+  code: IngredientCode,
+  name: Text,
+  percent: Percent,
+  in_starter: Percent = 0,
+  flour: Bool = false,
+}
+  where percent > 0, "percent must be above 0",
+    in_starter <= percent, "in_starter can't be more than percent, which includes it"
+
+pub data Starter { code: IngredientCode, name: Text }
+
+// There are only this many ingredient codes.
+pub type Ingredients = List<Ingredient> where 1 <= it.size <= 4095, "must list 1 to 4095"
+
+pub data Order { product: Product, dough_kg: Load, starter: Starter?, ingredients: Ingredients }
+  where ingredients.sum(item => if item.flour { item.percent.units } else { 0 }) == 1_000_000,
+    "the flours must add up to 100 percent",
+    ingredients.all(item => ingredients.count(other => other.code == item.code) == 1),
+    "two ingredients have the same code",
+    ingredients.all(item => starter?.code != item.code),
+    "the starter can't also be an ingredient, so give its contents with in_starter",
+    (starter is not none) == ingredients.any(item => item.in_starter > 0),
+    "a starter and in_starter must be given together"
+
+pub Order is Json
+
+pub fn Ingredient.is_all_in_starter(self) -> Bool { @in_starter == @percent }
+
+// The whole dough and the starter, in the units of a Percent.
+pub fn Order.dough_parts(self) -> Int { @ingredients.sum(item => item.percent.units) }
+pub fn Order.starter_parts(self) -> Int { @ingredients.sum(item => item.in_starter.units) }
+
+// The starter that the whole order calls for, rounded down.
+pub fn Order.starter_weight(self) -> Milligrams {
+  Int(i128(@dough_kg.units) * @starter_parts() / @dough_parts())
+}
+
+// What's left of an ingredient to weigh, rounded down, once this much starter is in the order. It
+// takes the starter as it's dosed and not as it's called for, or the rounding of a coarse starter
+// scale would throw off the water by many of a finer scale's steps.
+pub fn Order.fresh_weight(self, ingredient: Ingredient, starter: Milligrams) -> Milligrams {
+  require @ingredients.has(ingredient) and starter <= @starter_weight()
+
+  dough_parts = i128(@dough_parts())
+  starter_parts = i128(max(@starter_parts(), 1))  // With no starter, any divisor will do.
+
+  // Both are in milligrams times `dough_parts * starter_parts`, so that nothing is rounded yet.
+  target = starter_parts * @dough_kg.units * ingredient.percent.units
+  in_starter = dough_parts * starter * ingredient.in_starter.units
+  Int((target - in_starter) / (dough_parts * starter_parts))
+}
