@@ -3,7 +3,7 @@ import json { Json }
 import ./card { IngredientCode, Product }
 import ./weights { Load, Milligrams }
 
-type FourPlaces = Decimal(4)
+pub type FourPlaces = Decimal(4)
 pub type Percent = FourPlaces where 0 <= it <= 1000, "must be 0 to 1000"
 
 // Both percentages are of the total flour, and `percent` includes what's `in_starter`.

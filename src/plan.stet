@@ -1,0 +1,97 @@
+// Splits an order into batches, and turns each ingredient into whole scale steps.
+import ./card { BatchNumber, Card, Dose, IngredientCode, Product, max_batches, max_doses }
+import ./order { Order }
+import ./plant { Plant, Scale }
+import ./shares
+import ./weights { Milligrams }
+
+// What's weighed of one ingredient. It's rounded once for the whole order and then shared out, so
+// the error doesn't grow with the number of batches.
+pub data Line { code: IngredientCode, name: Text, scale: Scale, steps: Size }
+
+// `fresh` has a line for each ingredient of the order. One that's all in the starter has no steps,
+// and the starter's scale.
+pub data Plan { product: Product, batches: BatchNumber, starter: Line?, fresh: List<Line> }
+
+pub type Problem =
+  | too_light(name: Text, batches: BatchNumber)
+  | too_many_ingredients(count: Int)
+  | too_many_batches
+
+pub fn Line.weight(self) -> Int { @steps * @scale.step() }
+
+// The steps in each of this line's loads in one batch.
+pub fn Line.loads(self, number: BatchNumber, batches: BatchNumber) -> List<Size> {
+  if @steps == 0 { return [] }
+  @scale.loads(shares.share(@steps, batches, number - 1))
+}
+
+// The lines in the order in which they're dosed.
+pub fn Plan.lines(self) -> List<Line> {
+  if @starter is some(starter) { [starter] + @fresh } else { @fresh }
+}
+
+pub fn Plan.card(self, number: BatchNumber) -> Card {
+  require number <= @batches
+
+  var doses = List<Dose>()
+  for line in @lines() {
+    for steps in line.loads(number, @batches) {
+      doses.push(Dose { ingredient: line.code, scale: line.scale.number, steps })
+    }
+  }
+
+  Card { product: @product, number, batches: @batches, doses }
+}
+
+// Returns the plan with the fewest batches that fit in the bowl and on a card.
+pub fn make(plant: Plant, order: Order) -> Plan {
+  fresh_count = order.ingredients.count(ingredient => not ingredient.is_all_in_starter())
+  count = fresh_count + if order.starter is none { 0 } else { 1 }
+  if count > max_doses { fail Problem.too_many_ingredients(count) }
+
+  for batches in order.dough_kg.units.ceil_div(plant.bowl_kg.units)..=max_batches {
+    plan = in_batches(plant, order, batches)
+    if plan.fits(plant) { return plan }
+  }
+
+  fail Problem.too_many_batches
+}
+
+// Only the first batch has to be tested, since it has the largest share of every line.
+fn Plan.fits(self, plant: Plant) -> Bool {
+  lines = @lines()
+  weight = lines.sum(line => line.steps.ceil_div(@batches) * line.scale.step())
+  dose_count = lines.sum(line => line.scale.load_count(line.steps.ceil_div(@batches)))
+  weight <= plant.bowl_kg.units and dose_count <= max_doses
+}
+
+fn in_batches(plant: Plant, order: Order, batches: BatchNumber) -> Plan {
+  starter = order.starter.map(it => weigh(plant, it.code, it.name, order.starter_weight(), batches))
+  starter_weight = starter?.weight() else 0
+
+  var fresh = List<Line>()
+  for item in order.ingredients {
+    if starter is some(carrier) and item.is_all_in_starter() {
+      fresh.push(Line { code: item.code, name: item.name, scale: carrier.scale, steps: 0 })
+    } else {
+      weight = order.fresh_weight(item, starter_weight)
+      fresh.push(weigh(plant, item.code, item.name, weight, batches))
+    }
+  }
+
+  Plan { product: order.product, batches, starter, fresh }
+}
+
+// This rounds down, so the starter never brings more of an ingredient than the recipe has.
+fn weigh(
+  plant: Plant,
+  code: IngredientCode,
+  name: Str,
+  weight: Milligrams,
+  batches: BatchNumber,
+) -> Line {
+  scale = plant.scale_for(weight, batches)
+  if not scale.can_weigh(weight, batches) { fail Problem.too_light(name, batches) }
+  Line { code, name, scale, steps: weight / scale.step() }
+}

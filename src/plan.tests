@@ -1,0 +1,73 @@
+import ./order { Ingredient, Percent, Starter }
+import ./samples { sample_order, sample_plant }
+import ./weights { Kilograms, Load }
+
+fn plain_order(dough_kg: Load, extras: [Percent]) -> Order {
+  var ingredients: List<Ingredient> = [
+    Ingredient { code: 1, name: "flour", percent: 100, flour: true },
+  ]
+  for at, percent in extras {
+    ingredients.push(Ingredient { code: at + 2, name: "extra", percent })
+  }
+
+  Order { product: "PLAIN", dough_kg, starter: none, ingredients }
+}
+
+// Each dose's ingredient, scale and steps.
+fn doses(plan: Plan, number: BatchNumber) -> List<(Int, Int, Int)> {
+  plan.card(number).doses.map(dose => (Int(dose.ingredient), Int(dose.scale), Int(dose.steps)))
+}
+
+// 450 kg has 261.622 kg of flour, which calls for 70.638 kg of starter, or 3531 steps of 20 g.
+// Those leave 222.385 kg of white flour and 151.749 kg of water.
+test "the sample order, worked by hand" {
+  plan = make(sample_plant(), sample_order())
+  expect plan.batches == 3
+  expect doses(plan, 1) == [(90, 2, 1177), (1, 1, 741), (10, 1, 506), (20, 3, 1744), (30, 0, 35)]
+  expect doses(plan, 2) == doses(plan, 1)
+  expect doses(plan, 3) == [(90, 2, 1177), (1, 1, 741), (10, 1, 505), (20, 3, 1744), (30, 0, 34)]
+}
+
+test "a bowl can be filled exactly, and no further" {
+  expect make(sample_plant(), plain_order(160, [60])).batches == 1
+  expect make(sample_plant(), plain_order(320, [60])).batches == 2
+  expect make(sample_plant(), plain_order(320.2, [60])).batches == 3
+}
+
+test "a batch is added if a leftover step would overfill the bowl" {
+  // In two batches, the first would have 157.6 kg of flour and 2.442 kg of salt.
+  order = plain_order(320, [1.55])
+  expect doses(in_batches(sample_plant(), order, 2), 1) == [(1, 1, 788), (1, 1, 788), (2, 3, 2442)]
+  expect make(sample_plant(), order).batches == 3
+}
+
+test "a batch is added if the loads wouldn't fit on a card" {
+  // In one batch the flour takes two loads, which would make 13 dosing steps.
+  plan = make(sample_plant(), plain_order(111, List.filled(11, Percent(1))))
+  expect plan.batches == 2 and plan.card(1).doses.size == 12
+}
+
+test "a coarse starter scale doesn't throw off finely weighed water" {
+  order = Order {
+    product: "SPONGE",
+    dough_kg: 20.09,
+    starter: Starter { code: 9, name: "sponge" },
+    ingredients: [
+      Ingredient { code: 1, name: "flour", percent: 100, in_starter: 90, flour: true },
+      Ingredient { code: 2, name: "water", percent: 100, in_starter: 90 },
+    ],
+  }
+
+  // Of 18.081 kg of starter, the silo doses 18, so 9 kg comes off each target of 10.045 kg.
+  scales = sample_plant().scales.filter(scale => scale.name != "mid")
+  plan = make(Plant { ..sample_plant(), scales }, order)
+  expect doses(plan, 1) == [(9, 1, 180), (1, 3, 1045), (2, 3, 1045)]
+}
+
+test "an order that no cards can hold is refused" {
+  plant = sample_plant()
+  expect make(plant, plain_order(100, List.filled(12, Percent(1)))) fails :too_many_ingredients(13)
+  expect make(plant, plain_order(10, [0.0009])) fails :too_light("extra", 1)
+  expect make(Plant { ..plant, bowl_kg: 1 }, plain_order(65_535, [])).batches == 65_535
+  expect make(Plant { ..plant, bowl_kg: 1 }, plain_order(65_536, [])) fails :too_many_batches
+}
