@@ -45,6 +45,17 @@ pub fn Order.starter_weight(self) -> Milligrams {
   Int(i128(@dough_kg.units) * @starter_parts() / @dough_parts())
 }
 
+// All of an ingredient that the order calls for, rounded down.
+pub fn Order.target(self, ingredient: Ingredient) -> Int {
+  Int(i128(@dough_kg.units) * ingredient.percent.units / @dough_parts())
+}
+
+// How much of an ingredient comes in this much starter, rounded down.
+pub fn Order.weight_in_starter(self, ingredient: Ingredient, starter: Int) -> Int {
+  if ingredient.in_starter == 0 { return 0 }
+  Int(i128(starter) * ingredient.in_starter.units / @starter_parts())
+}
+
 // What's left of an ingredient to weigh, rounded down, once this much starter is in the order. It
 // takes the starter as it's dosed and not as it's called for, or the rounding of a coarse starter
 // scale would throw off the water by many of a finer scale's steps.

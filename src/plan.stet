@@ -26,6 +26,8 @@ pub fn Line.loads(self, number: BatchNumber, batches: BatchNumber) -> List<Size>
   @scale.loads(shares.share(@steps, batches, number - 1))
 }
 
+pub fn Plan.starter_weight(self) -> Int { @starter?.weight() else 0 }
+
 // The lines in the order in which they're dosed.
 pub fn Plan.lines(self) -> List<Line> {
   if @starter is some(starter) { [starter] + @fresh } else { @fresh }

@@ -5,6 +5,7 @@ import ./plant { Plant }
 
 pub const plant_json: [u8] = embed "../examples/plant.json"
 pub const order_json: [u8] = embed "../examples/country.json"
+pub const order_sheet: [u8] = embed "../examples/country.txt"
 
 pub fn sample_plant() -> Plant { json.decode_strict<Plant>(plant_json) }
 pub fn sample_order() -> Order { json.decode_strict<Order>(order_json) }

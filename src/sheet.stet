@@ -1,0 +1,58 @@
+// The batch sheet that the baker reads. Its batches are what the old reader saw on the cards.
+import unicode
+import ./deck { Deck }
+import ./old_cards { View, Weighing }
+import ./order { Order }
+import ./plan { Plan }
+import ./weights { show, show_rounded }
+
+pub fn text(order: Order, plan: Plan, deck: Deck) -> Text {
+  dough = deck.views.sum(weight_of)
+  batches = plan.batches.with_noun("batch", "batches")
+  var sections: List<Text> = ["{order.product}: {show(dough)} of dough in {batches}\n"]
+  for alike in deck.views.chunks_by(view => view.weighings) {
+    sections.push(heading(alike) + doses(plan, alike[0].weighings))
+  }
+
+  sections.push(totals(order, plan))
+  sections.push("The old reader sees the same on both writers' cards.\n")
+  sections.join("\n")
+}
+
+fn weight_of(view: View) -> Int { view.weighings.sum(weighing => weighing.milligrams) }
+
+fn heading(alike: [View]) -> Text {
+  first = alike[0]
+  weight = show(weight_of(first))
+  if alike.size == 1 { return "Batch {first.number}: {weight}\n" }
+  "Batches {first.number} to {alike[alike.size - 1].number}: {weight} each\n"
+}
+
+fn doses(plan: Plan, weighings: [Weighing]) -> Text {
+  lines = plan.lines()
+  var rows = List<List<Text>>()
+  for weighing in weighings {
+    line = lines.first_where(line => line.code == weighing.ingredient)
+      else panic("a deck only has its plan's ingredients")
+    rows.push(["", line.name, line.scale.name, show(weighing.milligrams)])
+  }
+
+  unicode.format_table(rows, [:left, :left, :left, :right])
+}
+
+fn totals(order: Order, plan: Plan) -> Text {
+  var rows: List<List<Text>> = [["Whole order", "fresh", "in starter", "total", "target"]]
+  for at, ingredient in order.ingredients {
+    fresh = plan.fresh[at].weight()
+    in_starter = order.weight_in_starter(ingredient, plan.starter_weight())
+    amounts = [fresh, in_starter, fresh + in_starter, order.target(ingredient)]
+    var row: List<Text> = ["  {ingredient.name}"]
+    for amount in amounts {
+      row.push(if amount == 0 { "-" } else { show_rounded(amount) })
+    }
+
+    rows.push(row)
+  }
+
+  unicode.format_table(rows, [:left, :right, :right, :right, :right])
+}
