@@ -36,12 +36,35 @@ pub Order is Json
 
 pub fn Ingredient.is_all_in_starter(self) -> Bool { @in_starter == @percent }
 
+// The claims have their own totals, so that a slip in the code's can't change both.
+pub spec fn Order.dough_percent(self) -> Int { @ingredients.sum(item => item.percent.units) }
+pub spec fn Order.starter_percent(self) -> Int { @ingredients.sum(item => item.in_starter.units) }
+
+// Whether the order gets its target of an ingredient, or less than one step under it, from what's
+// weighed fresh together with what's in the starter. Weights are in milligrams, and both sides are
+// multiplied out so that nothing is rounded.
+pub spec fn Order.is_on_target(
+  self,
+  item: Ingredient,
+  fresh: Int,
+  starter: Int,
+  step: Int,
+) -> Bool {
+  dough_percent = @dough_percent()
+  starter_percent = max(@starter_percent(), 1)
+  target = @dough_kg.units * item.percent.units * starter_percent
+  dosed = (fresh * starter_percent + starter * item.in_starter.units) * dough_percent
+  0 <= target - dosed < step * dough_percent * starter_percent
+}
+
 // The whole dough and the starter, in the units of a Percent.
 pub fn Order.dough_parts(self) -> Int { @ingredients.sum(item => item.percent.units) }
 pub fn Order.starter_parts(self) -> Int { @ingredients.sum(item => item.in_starter.units) }
 
 // The starter that the whole order calls for, rounded down.
 pub fn Order.starter_weight(self) -> Milligrams {
+  claim result == @dough_kg.units * @starter_percent() / @dough_percent()
+
   Int(i128(@dough_kg.units) * @starter_parts() / @dough_parts())
 }
 
@@ -61,6 +84,7 @@ pub fn Order.weight_in_starter(self, ingredient: Ingredient, starter: Int) -> In
 // scale would throw off the water by many of a finer scale's steps.
 pub fn Order.fresh_weight(self, ingredient: Ingredient, starter: Milligrams) -> Milligrams {
   require @ingredients.has(ingredient) and starter <= @starter_weight()
+  claim @is_on_target(ingredient, result, starter, 1)
 
   dough_parts = i128(@dough_parts())
   starter_parts = i128(max(@starter_parts(), 1))  // With no starter, any divisor will do.
@@ -68,5 +92,58 @@ pub fn Order.fresh_weight(self, ingredient: Ingredient, starter: Milligrams) -> 
   // Both are in milligrams times `dough_parts * starter_parts`, so that nothing is rounded yet.
   target = starter_parts * @dough_kg.units * ingredient.percent.units
   in_starter = dough_parts * starter * ingredient.in_starter.units
+  proof @has_parts(ingredient)
+  proof starter_fits(
+    @dough_kg.units, ingredient.percent.units, dough_parts, starter, ingredient.in_starter.units,
+    starter_parts,
+  )
   Int((target - in_starter) / (dough_parts * starter_parts))
+}
+
+proof fn Order.has_parts(self, item: Ingredient) {
+  require @ingredients.has(item)
+  claim @dough_percent() >= item.percent.units and @starter_percent() >= item.in_starter.units
+}
+
+// A starter that isn't above its own target brings no more of an ingredient than the recipe has.
+proof fn starter_fits(dough: Int, part: Int, parts: Int, starter: Int, held: Int, held_parts: Int) {
+  require dough >= 0
+    and held_parts >= 0
+    and 0 <= held <= part
+    and starter * parts <= dough * held_parts
+  claim parts * starter * held <= held_parts * dough * part
+}
+
+// Rounding a fresh weight down to whole steps leaves its ingredient within one step.
+pub proof fn Order.rounds_fresh(
+  self,
+  item: Ingredient,
+  exact: Int,
+  rounded: Int,
+  starter: Int,
+  step: Int,
+) {
+  require @ingredients.has(item)
+    and @is_on_target(item, exact, starter, 1)
+    and 0 <= exact - rounded < step
+  claim @is_on_target(item, rounded, starter, step)
+
+  @has_parts(item)
+  unit = @dough_percent() * max(@starter_percent(), 1)
+  prove 0 <= (exact - rounded) * unit <= (step - 1) * unit
+}
+
+// An ingredient that's all in the starter is off by no more than the starter is.
+pub proof fn Order.rounds_starter(self, item: Ingredient, starter: Int, step: Int) {
+  require @ingredients.has(item) and item.in_starter == item.percent
+  require 0 <= @dough_kg.units * @starter_percent() / @dough_percent() - starter < step
+  claim @is_on_target(item, 0, starter, step)
+
+  @has_parts(item)
+  short = @dough_kg.units * @starter_percent() - starter * @dough_percent()
+  prove 0 <= short < step * @dough_percent()
+  prove 0
+    <= short * item.percent.units
+    <= short * @starter_percent()
+    < step * @dough_percent() * @starter_percent()
 }

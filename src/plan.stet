@@ -1,6 +1,6 @@
 // Splits an order into batches, and turns each ingredient into whole scale steps.
 import ./card { BatchNumber, Card, Dose, IngredientCode, Product, max_batches, max_doses }
-import ./order { Order }
+import ./order { Ingredient, Order }
 import ./plant { Plant, Scale }
 import ./shares
 import ./weights { Milligrams }
@@ -46,8 +46,30 @@ pub fn Plan.card(self, number: BatchNumber) -> Card {
   Card { product: @product, number, batches: @batches, doses }
 }
 
+spec fn milligrams(line: Line?) -> Int {
+  if line is some(dosed) { dosed.steps * dosed.scale.step_g.units } else { 0 }
+}
+
+spec fn Line.is_rounded_from(self, weight: Int) -> Bool {
+  0 <= weight - @steps * @scale.step_g.units < @scale.step_g.units
+}
+
+spec fn Line.meets(self, order: Order, item: Ingredient, starter: Int) -> Bool {
+  step = @scale.step_g.units
+  @code == item.code and order.is_on_target(item, @steps * step, starter, step)
+}
+
+// Whether every ingredient's total, fresh and in the starter, is within a step of its target.
+spec fn Plan.meets(self, order: Order) -> Bool {
+  @fresh.size == order.ingredients.size and every at in 0..@fresh.size {
+    @fresh[at].meets(order, order.ingredients[at], milligrams(@starter))
+  }
+}
+
 // Returns the plan with the fewest batches that fit in the bowl and on a card.
 pub fn make(plant: Plant, order: Order) -> Plan {
+  claim if succeeds { result.meets(order) }
+
   fresh_count = order.ingredients.count(ingredient => not ingredient.is_all_in_starter())
   count = fresh_count + if order.starter is none { 0 } else { 1 }
   if count > max_doses { fail Problem.too_many_ingredients(count) }
@@ -69,20 +91,39 @@ fn Plan.fits(self, plant: Plant) -> Bool {
 }
 
 fn in_batches(plant: Plant, order: Order, batches: BatchNumber) -> Plan {
-  starter = order.starter.map(it => weigh(plant, it.code, it.name, order.starter_weight(), batches))
-  starter_weight = starter?.weight() else 0
+  claim if succeeds { result.meets(order) }
 
+  starter = order.starter.map(it => weigh(plant, it.code, it.name, order.starter_weight(), batches))
   var fresh = List<Line>()
-  for item in order.ingredients {
-    if starter is some(carrier) and item.is_all_in_starter() {
-      fresh.push(Line { code: item.code, name: item.name, scale: carrier.scale, steps: 0 })
-    } else {
-      weight = order.fresh_weight(item, starter_weight)
-      fresh.push(weigh(plant, item.code, item.name, weight, batches))
-    }
-  }
+  for item in order.ingredients { fresh.push(fresh_line(plant, order, item, starter, batches)) }
 
   Plan { product: order.product, batches, starter, fresh }
+}
+
+fn fresh_line(
+  plant: Plant,
+  order: Order,
+  item: Ingredient,
+  starter: Line?,
+  batches: BatchNumber,
+) -> Line {
+  proved require order.ingredients.has(item)
+  proved require if starter is some(line) {
+    line.is_rounded_from(order.dough_kg.units * order.starter_percent() / order.dough_percent())
+  }
+
+  claim if succeeds { result.meets(order, item, milligrams(starter)) }
+
+  if starter is some(carrier) and item.is_all_in_starter() {
+    proof order.rounds_starter(item, milligrams(starter), carrier.scale.step_g.units)
+    return Line { code: item.code, name: item.name, scale: carrier.scale, steps: 0 }
+  }
+
+  starter_weight = starter?.weight() else 0
+  weight = order.fresh_weight(item, starter_weight)
+  line = weigh(plant, item.code, item.name, weight, batches)
+  proof order.rounds_fresh(item, weight, milligrams(line), starter_weight, line.scale.step_g.units)
+  line
 }
 
 // This rounds down, so the starter never brings more of an ingredient than the recipe has.
@@ -93,6 +134,8 @@ fn weigh(
   weight: Milligrams,
   batches: BatchNumber,
 ) -> Line {
+  claim if succeeds { result.code == code and result.is_rounded_from(weight) }
+
   scale = plant.scale_for(weight, batches)
   if not scale.can_weigh(weight, batches) { fail Problem.too_light(name, batches) }
   Line { code, name, scale, steps: weight / scale.step() }
