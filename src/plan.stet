@@ -20,27 +20,82 @@ pub type Problem =
 
 pub fn Line.weight(self) -> Int { @steps * @scale.step() }
 
-// The steps in each of this line's loads in one batch.
-pub fn Line.loads(self, number: BatchNumber, batches: BatchNumber) -> List<Size> {
+spec fn Line.steps_in(self, number: Int, batches: Int) -> Int {
+  shares.exact_share(@steps, batches, number - 1)
+}
+
+// No step is lost or repeated when a line is shared among the batches.
+pub proof fn Line.is_shared_in_full(self, batches: BatchNumber) {
+  claim range_list(0, batches).sum(at => @steps_in(at + 1, batches)) == @steps
+
+  shares.shares_add_up(@steps, batches, batches)
+}
+
+// The loads of this line in one batch.
+fn Line.doses(self, number: BatchNumber, batches: BatchNumber) -> List<Dose> {
+  claim result.sum(dose => dose.steps) == @steps_in(number, batches)
+  claim every dose in result { dose.ingredient == @code and dose.scale == @scale.number }
+  claim every dose in result {
+    @scale.min_kg.units <= dose.steps * @scale.step_g.units <= @scale.max_kg.units
+  }
+
   if @steps == 0 { return [] }
-  @scale.loads(shares.share(@steps, batches, number - 1))
+  loads = @scale.loads(shares.share(@steps, batches, number - 1))
+  loads.map(steps => Dose { ingredient: @code, scale: @scale.number, steps })
 }
 
 pub fn Plan.starter_weight(self) -> Int { @starter?.weight() else 0 }
+
+spec fn Plan.all_lines(self) -> [Line] {
+  if @starter is some(starter) { [starter] + @fresh } else { @fresh }
+}
 
 // The lines in the order in which they're dosed.
 pub fn Plan.lines(self) -> List<Line> {
   if @starter is some(starter) { [starter] + @fresh } else { @fresh }
 }
 
+spec fn steps_dosed(doses: [Dose], code: Int, scale: Int) -> Int {
+  doses.sum(dose => if dose.ingredient == code and dose.scale == scale { dose.steps } else { 0 })
+}
+
+spec fn steps_planned(lines: [Line], code: Int, scale: Int, number: Int, batches: Int) -> Int {
+  lines.sum(line => {
+    if line.code == code and line.scale.number == scale {
+      line.steps_in(number, batches)
+    } else {
+      0
+    }
+  })
+}
+
 pub fn Plan.card(self, number: BatchNumber) -> Card {
   require number <= @batches
 
+  // The card has this batch's share of each ingredient on its scale, and nothing else.
+  claim every code: Int, scale: Int {
+    steps_dosed(result.doses, code, scale)
+      == steps_planned(@all_lines(), code, scale, number, @batches)
+  }
+
+  lines = @lines()
   var doses = List<Dose>()
-  for line in @lines() {
-    for steps in line.loads(number, @batches) {
-      doses.push(Dose { ingredient: line.code, scale: line.scale.number, steps })
+  for at, line in lines {
+    invariant every code: Int, scale: Int {
+      steps_dosed(doses, code, scale) == steps_planned(lines[..at], code, scale, number, @batches)
     }
+
+    loads = line.doses(number, @batches)
+    prove every code: Int, scale: Int {
+      steps_dosed(loads, code, scale)
+        == if line.code == code and line.scale.number == scale {
+          line.steps_in(number, @batches)
+        } else {
+          0
+        }
+    }
+
+    doses.append(loads)
   }
 
   Card { product: @product, number, batches: @batches, doses }
@@ -54,21 +109,46 @@ spec fn Line.is_rounded_from(self, weight: Int) -> Bool {
   0 <= weight - @steps * @scale.step_g.units < @scale.step_g.units
 }
 
-spec fn Line.meets(self, order: Order, item: Ingredient, starter: Int) -> Bool {
+spec fn Line.meets(self, order: Order, item: Ingredient, starter: Line?) -> Bool {
   step = @scale.step_g.units
-  @code == item.code and order.is_on_target(item, @steps * step, starter, step)
+  @code == item.code
+    and order.is_on_target(item, milligrams(self), milligrams(starter), step)
+    and (@steps > 0 or (item.in_starter == item.percent and starter?.scale == @scale))
 }
 
 // Whether every ingredient's total, fresh and in the starter, is within a step of its target.
 spec fn Plan.meets(self, order: Order) -> Bool {
-  @fresh.size == order.ingredients.size and every at in 0..@fresh.size {
-    @fresh[at].meets(order, order.ingredients[at], milligrams(@starter))
+  @starter?.code == order.starter?.code
+    and @fresh.size == order.ingredients.size
+    and every at in 0..@fresh.size { @fresh[at].meets(order, order.ingredients[at], @starter) }
+}
+
+spec fn Plan.never_overfills(self, plant: Plant) -> Bool {
+  every number in 1..=@batches {
+    @all_lines().sum(line => line.steps_in(number, @batches) * line.scale.step_g.units)
+      <= plant.bowl_kg.units
   }
+}
+
+// Whether it's on one of the plant's scales, or else by hand and too light for all of them.
+spec fn Line.is_well_placed(self, plant: Plant, batches: Int) -> Bool {
+  is_too_light = every scale in plant.scales { milligrams(self) < scale.min_kg.units * batches }
+  @steps == 0
+    or if is_too_light {
+      @scale.number == 0 and @scale.step_g == plant.hand_step_g
+    } else {
+      plant.scales.has(@scale)
+    }
 }
 
 // Returns the plan with the fewest batches that fit in the bowl and on a card.
 pub fn make(plant: Plant, order: Order) -> Plan {
   claim if succeeds { result.meets(order) }
+  claim if succeeds {
+    every line in result.all_lines() { line.is_well_placed(plant, result.batches) }
+  }
+
+  claim if succeeds { result.never_overfills(plant) }
 
   fresh_count = order.ingredients.count(ingredient => not ingredient.is_all_in_starter())
   count = fresh_count + if order.starter is none { 0 } else { 1 }
@@ -84,6 +164,8 @@ pub fn make(plant: Plant, order: Order) -> Plan {
 
 // Only the first batch has to be tested, since it has the largest share of every line.
 fn Plan.fits(self, plant: Plant) -> Bool {
+  claim if result { @never_overfills(plant) }
+
   lines = @lines()
   weight = lines.sum(line => line.steps.ceil_div(@batches) * line.scale.step())
   dose_count = lines.sum(line => line.scale.load_count(line.steps.ceil_div(@batches)))
@@ -92,6 +174,9 @@ fn Plan.fits(self, plant: Plant) -> Bool {
 
 fn in_batches(plant: Plant, order: Order, batches: BatchNumber) -> Plan {
   claim if succeeds { result.meets(order) }
+  claim if succeeds {
+    every line in result.all_lines() { line.is_well_placed(plant, result.batches) }
+  }
 
   starter = order.starter.map(it => weigh(plant, it.code, it.name, order.starter_weight(), batches))
   var fresh = List<Line>()
@@ -112,7 +197,8 @@ fn fresh_line(
     line.is_rounded_from(order.dough_kg.units * order.starter_percent() / order.dough_percent())
   }
 
-  claim if succeeds { result.meets(order, item, milligrams(starter)) }
+  claim if succeeds { result.meets(order, item, starter) }
+  claim if succeeds { result.is_well_placed(plant, batches) }
 
   if starter is some(carrier) and item.is_all_in_starter() {
     proof order.rounds_starter(item, milligrams(starter), carrier.scale.step_g.units)
@@ -134,9 +220,22 @@ fn weigh(
   weight: Milligrams,
   batches: BatchNumber,
 ) -> Line {
-  claim if succeeds { result.code == code and result.is_rounded_from(weight) }
+  claim if succeeds {
+    result.code == code and result.steps > 0 and result.is_rounded_from(weight)
+  }
+
+  claim if succeeds { result.is_well_placed(plant, batches) }
 
   scale = plant.scale_for(weight, batches)
   if not scale.can_weigh(weight, batches) { fail Problem.too_light(name, batches) }
+  proof stays_heavy_enough(weight, scale.min_kg.units, scale.step_g.units, batches)
   Line { code, name, scale, steps: weight / scale.step() }
+}
+
+// Rounding down can't take a weight below a scale's least, which is a whole number of steps.
+proof fn stays_heavy_enough(weight: Int, least: Int, step: Int, batches: Int) {
+  require step > 0 and least > 0 and batches > 0 and least % step == 0 and weight >= least * batches
+  claim weight / step * step >= least * batches
+
+  prove weight / step >= least / step * batches
 }
