@@ -18,6 +18,8 @@ pub type Fault =
 pub data Mismatch { number: BatchNumber, fault: Fault }
 
 pub fn write(plant: Plant, plan: Plan) -> Deck {
+  claim if succeeds { compare never failed and result.views.size == plan.batches }
+
   resolutions = resolutions_of(plant)
   var bytes = List<u8>(), views = List<View>()
   for number in 1..=plan.batches {
@@ -37,6 +39,9 @@ pub fn write(plant: Plant, plan: Plan) -> Deck {
 // Has the old writer make its own card for a batch, and returns what the old reader sees on both.
 fn compare(resolutions: Resolutions, planned: View, new_card: [u8]) -> View {
   claim if succeeds { result == planned }
+  claim if succeeds {
+    any OldCards.read(_, card) returned seen { card == new_card and seen == planned }
+  }
 
   old_card = OldCards.write(resolutions, planned) catch why { fail Fault.unwritable(why) }
   from_old = read(resolutions, :old_writer, old_card)

@@ -10,6 +10,13 @@ import ./plan { Problem }
 import ./plant { Plant }
 import ./sheet
 
+// Nothing is saved but a deck whose cards have all been compared.
+claim before io.save(_, saved, _) {
+  any deck.write(_, _) returned checked { saved == checked.bytes }
+}
+
+claim never uses files except [files.read, io.save]
+
 // Splits an order into batches, prints their sheet, and writes the mixer's cards.
 data Options {
   plant: cli.File,  // the bowl and the scales, as JSON
