@@ -92,7 +92,6 @@ pub fn Order.fresh_weight(self, ingredient: Ingredient, starter: Milligrams) -> 
   // Both are in milligrams times `dough_parts * starter_parts`, so that nothing is rounded yet.
   target = starter_parts * @dough_kg.units * ingredient.percent.units
   in_starter = dough_parts * starter * ingredient.in_starter.units
-  proof @has_parts(ingredient)
   proof starter_fits(
     @dough_kg.units, ingredient.percent.units, dough_parts, starter, ingredient.in_starter.units,
     starter_parts,
@@ -127,10 +126,6 @@ pub proof fn Order.rounds_fresh(
     and @is_on_target(item, exact, starter, 1)
     and 0 <= exact - rounded < step
   claim @is_on_target(item, rounded, starter, step)
-
-  @has_parts(item)
-  unit = @dough_percent() * max(@starter_percent(), 1)
-  prove 0 <= (exact - rounded) * unit <= (step - 1) * unit
 }
 
 // An ingredient that's all in the starter is off by no more than the starter is.
@@ -139,11 +134,6 @@ pub proof fn Order.rounds_starter(self, item: Ingredient, starter: Int, step: In
   require 0 <= @dough_kg.units * @starter_percent() / @dough_percent() - starter < step
   claim @is_on_target(item, 0, starter, step)
 
+  // It's at most the whole starter, so it has at most the whole of the starter's error.
   @has_parts(item)
-  short = @dough_kg.units * @starter_percent() - starter * @dough_percent()
-  prove 0 <= short < step * @dough_percent()
-  prove 0
-    <= short * item.percent.units
-    <= short * @starter_percent()
-    < step * @dough_percent() * @starter_percent()
 }

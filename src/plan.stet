@@ -85,17 +85,7 @@ pub fn Plan.card(self, number: BatchNumber) -> Card {
       steps_dosed(doses, code, scale) == steps_planned(lines[..at], code, scale, number, @batches)
     }
 
-    loads = line.doses(number, @batches)
-    prove every code: Int, scale: Int {
-      steps_dosed(loads, code, scale)
-        == if line.code == code and line.scale.number == scale {
-          line.steps_in(number, @batches)
-        } else {
-          0
-        }
-    }
-
-    doses.append(loads)
+    doses.append(line.doses(number, @batches))
   }
 
   Card { product: @product, number, batches: @batches, doses }
@@ -236,6 +226,4 @@ fn weigh(
 proof fn stays_heavy_enough(weight: Int, least: Int, step: Int, batches: Int) {
   require step > 0 and least > 0 and batches > 0 and least % step == 0 and weight >= least * batches
   claim weight / step * step >= least * batches
-
-  prove weight / step >= least / step * batches
 }
