@@ -1,0 +1,77 @@
+// The terms that plan.stet's claims use, and their lemmas. None of this is built.
+part of plan
+
+spec fn Line.steps_in(self, number: Int, batches: Int) -> Int {
+  shares.exact_share(@steps, batches, number - 1)
+}
+
+// No step is lost or repeated when a line is shared among the batches.
+pub proof fn Line.is_shared_in_full(self, batches: BatchNumber) {
+  claim range_list(0, batches).sum(at => @steps_in(at + 1, batches)) == @steps
+
+  shares.shares_add_up(@steps, batches, batches)
+}
+
+spec fn Plan.all_lines(self) -> [Line] {
+  if @starter is some(starter) { [starter] + @fresh } else { @fresh }
+}
+
+spec fn steps_dosed(doses: [Dose], code: Int, scale: Int) -> Int {
+  doses.sum(dose => if dose.ingredient == code and dose.scale == scale { dose.steps } else { 0 })
+}
+
+spec fn steps_planned(lines: [Line], code: Int, scale: Int, number: Int, batches: Int) -> Int {
+  lines.sum(line => {
+    if line.code == code and line.scale.number == scale {
+      line.steps_in(number, batches)
+    } else {
+      0
+    }
+  })
+}
+
+spec fn milligrams(line: Line?) -> Int {
+  if line is some(dosed) { dosed.steps * dosed.scale.step_g.units } else { 0 }
+}
+
+spec fn Line.is_rounded_from(self, weight: Int) -> Bool {
+  0 <= weight - @steps * @scale.step_g.units < @scale.step_g.units
+}
+
+spec fn Line.meets(self, order: Order, item: Ingredient, starter: Line?) -> Bool {
+  step = @scale.step_g.units
+  @code == item.code
+    and order.is_on_target(item, milligrams(self), milligrams(starter), step)
+    and (@steps > 0 or (item.in_starter == item.percent and starter?.scale == @scale))
+}
+
+// Whether every ingredient's total, fresh and in the starter, is within a step of its target.
+spec fn Plan.meets(self, order: Order) -> Bool {
+  @starter?.code == order.starter?.code
+    and @fresh.size == order.ingredients.size
+    and every at in 0..@fresh.size { @fresh[at].meets(order, order.ingredients[at], @starter) }
+}
+
+spec fn Plan.never_overfills(self, plant: Plant) -> Bool {
+  every number in 1..=@batches {
+    @all_lines().sum(line => line.steps_in(number, @batches) * line.scale.step_g.units)
+      <= plant.bowl_kg.units
+  }
+}
+
+// Whether it's on one of the plant's scales, or else by hand and too light for all of them.
+spec fn Line.is_well_placed(self, plant: Plant, batches: Int) -> Bool {
+  is_too_light = every scale in plant.scales { milligrams(self) < scale.min_kg.units * batches }
+  @steps == 0
+    or if is_too_light {
+      @scale.number == 0 and @scale.step_g == plant.hand_step_g
+    } else {
+      plant.scales.has(@scale)
+    }
+}
+
+// Rounding down can't take a weight below a scale's least, which is a whole number of steps.
+proof fn stays_heavy_enough(weight: Int, least: Int, step: Int, batches: Int) {
+  require step > 0 and least > 0 and batches > 0 and least % step == 0 and weight >= least * batches
+  claim weight / step * step >= least * batches
+}
