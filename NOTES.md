@@ -18,3 +18,27 @@
 5. No scale is asked for less or more than it can weigh, and no card has more steps than a mixer
    reads.
 6. No card is saved unless the old reader sees the planned batch on it, just as on the old writer's.
+
+## Other rules
+- Totals are rounded down, so an order never makes more dough than was asked for.
+- The starter is rounded first, and what it really brings is deducted. An ingredient that's all in
+  the starter isn't topped up. Anything may be in the starter, such as a poolish's yeast.
+- Batches differ by at most one step of each ingredient, and the first ones get the extra steps.
+- An order takes the fewest such batches that fit the bowl and a card, and at least its weight
+  divided by the bowl's. So an order for exactly two bowls takes three if a leftover step would
+  overfill the first.
+- An ingredient has one scale for the whole order. Of those that it's heavy enough for, that's the
+  one that needs the fewest loads, then the finest, then the first listed.
+- A weight that's too much for one load is split into equal loads. Each load takes one of the card's
+  dosing steps, and so does a hand addition.
+- The starter is dosed first, and then the ingredients as the order lists them.
+- An order is refused if it has over 12 things to dose, needs over 65,535 batches, or has a dose of
+  less than one hand step.
+- A scale's least and most are whole steps. Its most is at least twice its least, and at most 65,535
+  steps.
+- Weights are exact to the milligram and at most 1,000 tonnes, a step is at most 10 kg, and a
+  percentage has four places and is at most 1,000. Other numbers are refused, as are unknown fields.
+- A product code is 1 to 8 capitals, digits or dashes.
+- `--out` replaces its file whole or not at all, and can't name an input. The sheet is printed after
+  the cards are saved.
+- The sheet's doses are exact. Its table of totals rounds kilograms to the gram.
