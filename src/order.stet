@@ -57,6 +57,14 @@ pub spec fn Order.is_on_target(
   0 <= target - dosed < step * dough_percent * starter_percent
 }
 
+// Whether this much starter is what the order calls for, or less than one step under it. Fresh
+// flour and water make up for missing starter, so the ingredients' totals wouldn't show that it's
+// short.
+pub spec fn Order.is_starter_on_target(self, starter: Int, step: Int) -> Bool {
+  target = @dough_kg.units * @starter_percent()
+  0 <= target - starter * @dough_percent() < step * @dough_percent()
+}
+
 // The whole dough and the starter, in the units of a Percent.
 pub fn Order.dough_parts(self) -> Int { @ingredients.sum(item => item.percent.units) }
 pub fn Order.starter_parts(self) -> Int { @ingredients.sum(item => item.in_starter.units) }

@@ -45,9 +45,13 @@ spec fn Line.meets(self, order: Order, item: Ingredient, starter: Line?) -> Bool
     and (@steps > 0 or (item.in_starter == item.percent and starter?.scale == @scale))
 }
 
-// Whether every ingredient's total, fresh and in the starter, is within a step of its target.
+// Whether the starter's total is within a step of its target, and so is every ingredient's, fresh
+// and in the starter.
 spec fn Plan.meets(self, order: Order) -> Bool {
-  @starter?.code == order.starter?.code
+  @product == order.product
+    and @starter?.code == order.starter?.code
+    and (@starter is not some(line)
+      or order.is_starter_on_target(milligrams(line), line.scale.step_g.units))
     and @fresh.size == order.ingredients.size
     and every at in 0..@fresh.size { @fresh[at].meets(order, order.ingredients[at], @starter) }
 }

@@ -115,26 +115,37 @@ fn expect_batches_fit(plant: Plant, views: [View]) {
   }
 }
 
+fn expect_even_batches(views: [View], code: Int, step: Int) {
+  whole_order = total(weighings_of(views, code))
+  for at in 0..views.size {
+    in_batch = total(weighings_of(views[at..at + 1], code))
+    expect (in_batch * views.size - whole_order).abs() < step * views.size
+  }
+}
+
+// Weights are multiplied by the sums of the percentages, so that nothing is rounded.
 fn expect_totals_on_target(plant: Plant, order: Order, views: [View]) {
-  percent_sum = order.ingredients.sum(item => F64(item.percent))
-  starter_sum = order.ingredients.sum(item => F64(item.in_starter))
+  dough = i128(order.dough_kg.units)
+  percent_sum = i128(order.ingredients.sum(item => item.percent.units))
+  starter_sum = i128(order.ingredients.sum(item => item.in_starter.units))
   starter = weighings_of(views, starter_code)
+  expect starter.is_empty() == (starter_sum == 0)
+  if starter.first() is some(load) {
+    step = step_of(plant, load)
+    expect 0 <= dough * starter_sum - percent_sum * total(starter) < percent_sum * step
+    expect_even_batches(views, starter_code, step)
+  }
+
+  divisor = max(starter_sum, 1)
   for item in order.ingredients {
     fresh = weighings_of(views, item.code)
-    var dosed = F64(total(fresh))
-    if item.in_starter > 0 {
-      dosed += F64(total(starter)) * F64(item.in_starter) / starter_sum
-    }
+    expect fresh.is_empty() == (item.in_starter == item.percent)
 
-    target = F64(order.dough_kg.units) * F64(item.percent) / percent_sum
-    step = step_of(plant, if item.in_starter == item.percent { starter[0] } else { fresh[0] })
-
-    // The thousandth of a milligram allows for this test's floats.
-    expect -0.001 <= target - dosed <= F64(step) + 0.001
-    for at in 0..views.size {
-      in_batch = total(weighings_of(views[at..at + 1], item.code))
-      expect (in_batch * views.size - total(fresh)).abs() < step * views.size
-    }
+    dosed = (divisor * total(fresh) + i128(total(starter)) * item.in_starter.units) * percent_sum
+    target = divisor * dough * item.percent.units
+    step = step_of(plant, if fresh.is_empty() { starter[0] } else { fresh[0] })
+    expect 0 <= target - dosed < divisor * percent_sum * step
+    expect_even_batches(views, item.code, step)
   }
 }
 
