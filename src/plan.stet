@@ -25,10 +25,8 @@ pub fn Line.weight(self) -> Int { @steps * @scale.step() }
 // The loads of this line in one batch.
 fn Line.doses(self, number: BatchNumber, batches: BatchNumber) -> List<Dose> {
   claim result.sum(dose => dose.steps) == @steps_in(number, batches)
-  claim every dose in result { dose.ingredient == @code and dose.scale == @scale.number }
-  claim every dose in result {
-    @scale.min_kg.units <= dose.steps * @scale.step_g.units <= @scale.max_kg.units
-  }
+  claim result.size == @loads_in(number, batches)
+  claim every dose in result { @has_load(dose) }
 
   if @steps == 0 { return [] }
   loads = @scale.loads(shares.share(@steps, batches, number - 1))
@@ -44,6 +42,7 @@ pub fn Plan.lines(self) -> List<Line> {
 
 pub fn Plan.card(self, number: BatchNumber) -> Card {
   require number <= @batches
+  claim result.product == @product and result.number == number and result.batches == @batches
 
   // The card has this batch's share of each ingredient on its scale, and nothing else.
   claim every code: Int, scale: Int {
@@ -51,12 +50,25 @@ pub fn Plan.card(self, number: BatchNumber) -> Card {
       == steps_planned(@all_lines(), code, scale, number, @batches)
   }
 
+  // No dose is too light or too heavy for its scale, and none is split more than it has to be.
+  claim every dose in result.doses {
+    any line in @all_lines() { line.has_load(dose) }
+  }
+
+  claim result.doses.size == @dose_count(number)
+
   lines = @lines()
   var doses = List<Dose>()
   for at, line in lines {
     invariant every code: Int, scale: Int {
       steps_dosed(doses, code, scale) == steps_planned(lines[..at], code, scale, number, @batches)
     }
+
+    invariant every dose in doses {
+      any planned in lines { planned.has_load(dose) }
+    }
+
+    invariant doses.size == lines[..at].sum(planned => planned.loads_in(number, @batches))
 
     doses.append(line.doses(number, @batches))
   }

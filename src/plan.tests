@@ -71,3 +71,10 @@ test "an order that no cards can hold is refused" {
   expect make(Plant { ..plant, bowl_kg: 1 }, plain_order(65_535, [])).batches == 65_535
   expect make(Plant { ..plant, bowl_kg: 1 }, plain_order(65_536, [])) fails :too_many_batches
 }
+
+test "what's too heavy for one load takes several dosing steps, side by side" {
+  silo = sample_plant().scales[0]
+  plant = Plant { ..sample_plant(), bowl_kg: 400, scales: [silo] }
+  expect doses(make(plant, plain_order(320.2, [100])), 1)
+    == [(1, 1, 534), (1, 1, 534), (1, 1, 533), (2, 1, 534), (2, 1, 534), (2, 1, 533)]
+}

@@ -12,8 +12,24 @@ pub proof fn Line.is_shared_in_full(self, batches: BatchNumber) {
   shares.shares_add_up(@steps, batches, batches)
 }
 
+spec fn Line.loads_in(self, number: Int, batches: Int) -> Int {
+  @scale.fewest_loads(@steps_in(number, batches))
+}
+
+// Whether the dose is of this line's ingredient, on its scale and within that scale's range.
+spec fn Line.has_load(self, dose: Dose) -> Bool {
+  @steps > 0
+    and dose.ingredient == @code
+    and dose.scale == @scale.number
+    and @scale.min_kg.units <= dose.steps * @scale.step_g.units <= @scale.max_kg.units
+}
+
 spec fn Plan.all_lines(self) -> [Line] {
   if @starter is some(starter) { [starter] + @fresh } else { @fresh }
+}
+
+spec fn Plan.dose_count(self, number: Int) -> Int {
+  @all_lines().sum(line => line.loads_in(number, @batches))
 }
 
 spec fn steps_dosed(doses: [Dose], code: Int, scale: Int) -> Int {

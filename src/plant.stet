@@ -28,13 +28,26 @@ pub fn Scale.is_hand(self) -> Bool { @number == hand_number }
 // The milligrams in one step.
 pub fn Scale.step(self) -> Int { @step_g.units }
 
+pub spec fn Scale.fewest_loads(self, steps: Int) -> Int {
+  // That many full loads are enough, and one fewer isn't.
+  claim if steps >= 0 {
+    (result - 1) * @max_kg.units < steps * @step_g.units <= result * @max_kg.units
+  }
+
+  (steps * @step_g.units + @max_kg.units - 1) / @max_kg.units
+}
+
 // How many loads it takes to weigh this many steps.
-pub fn Scale.load_count(self, steps: Size) -> Size { steps.ceil_div(@max_kg.units / @step()) }
+pub fn Scale.load_count(self, steps: Size) -> Size {
+  claim result == @fewest_loads(steps)
+
+  steps.ceil_div(@max_kg.units / @step())
+}
 
 // The loads are equal, as full ones could leave a remainder that's too light for the scale.
 pub fn Scale.loads(self, steps: Size) -> List<Size> {
   require steps >= @min_kg.units / @step()
-  claim result.sum() == steps and result.size == @load_count(steps)
+  claim result.sum() == steps and result.size == @fewest_loads(steps)
   claim every load in result { @min_kg.units <= load * @step_g.units <= @max_kg.units }
 
   shares.split(steps, @load_count(steps))
