@@ -40,6 +40,19 @@ pub fn Ingredient.is_all_in_starter(self) -> Bool { @in_starter == @percent }
 pub spec fn Order.dough_percent(self) -> Int { @ingredients.sum(item => item.percent.units) }
 pub spec fn Order.starter_percent(self) -> Int { @ingredients.sum(item => item.in_starter.units) }
 
+// The milligrams of starter that the order calls for, rounded down.
+pub spec fn Order.starter_needed(self) -> Int {
+  @dough_kg.units * @starter_percent() / @dough_percent()
+}
+
+// The milligrams of an ingredient that are still needed after this much starter, rounded down.
+pub spec fn Order.fresh_needed(self, item: Ingredient, starter: Int) -> Int {
+  dough_percent = @dough_percent()
+  starter_percent = max(@starter_percent(), 1)
+  target = starter_percent * @dough_kg.units * item.percent.units
+  (target - dough_percent * starter * item.in_starter.units) / (dough_percent * starter_percent)
+}
+
 // Whether the order gets its target of an ingredient, or less than one step under it, from what's
 // weighed fresh together with what's in the starter. Weights are in milligrams, and both sides are
 // multiplied out so that nothing is rounded.
@@ -71,7 +84,7 @@ pub fn Order.starter_parts(self) -> Int { @ingredients.sum(item => item.in_start
 
 // The starter that the whole order calls for, rounded down.
 pub fn Order.starter_weight(self) -> Milligrams {
-  claim result == @dough_kg.units * @starter_percent() / @dough_percent()
+  claim result == @starter_needed()
 
   Int(i128(@dough_kg.units) * @starter_parts() / @dough_parts())
 }
@@ -92,6 +105,7 @@ pub fn Order.weight_in_starter(self, ingredient: Ingredient, starter: Int) -> In
 // scale would throw off the water by many of a finer scale's steps.
 pub fn Order.fresh_weight(self, ingredient: Ingredient, starter: Milligrams) -> Milligrams {
   require @ingredients.has(ingredient) and starter <= @starter_weight()
+  claim result == @fresh_needed(ingredient, starter)
   claim @is_on_target(ingredient, result, starter, 1)
 
   dough_parts = i128(@dough_parts())
@@ -139,7 +153,7 @@ pub proof fn Order.rounds_fresh(
 // An ingredient that's all in the starter is off by no more than the starter is.
 pub proof fn Order.rounds_starter(self, item: Ingredient, starter: Int, step: Int) {
   require @ingredients.has(item) and item.in_starter == item.percent
-  require 0 <= @dough_kg.units * @starter_percent() / @dough_percent() - starter < step
+  require 0 <= @starter_needed() - starter < step
   claim @is_on_target(item, 0, starter, step)
 
   // It's at most the whole starter, so it has at most the whole of the starter's error.

@@ -83,6 +83,7 @@ pub fn make(plant: Plant, order: Order) -> Plan {
     every line in result.all_lines() { line.is_well_placed(plant, result.batches) }
   }
 
+  claim if succeeds { result.is_on_best_scales(plant, order) }
   claim if succeeds { result.never_overfills(plant) }
 
   fresh_count = order.ingredients.count(ingredient => not ingredient.is_all_in_starter())
@@ -108,6 +109,10 @@ fn Plan.fits(self, plant: Plant) -> Bool {
 }
 
 fn in_batches(plant: Plant, order: Order, batches: BatchNumber) -> Plan {
+  claim if succeeds {
+    result.batches == batches and result.is_on_best_scales(plant, order)
+  }
+
   claim if succeeds { result.meets(order) }
   claim if succeeds {
     every line in result.all_lines() { line.is_well_placed(plant, result.batches) }
@@ -128,10 +133,9 @@ fn fresh_line(
   batches: BatchNumber,
 ) -> Line {
   proved require order.ingredients.has(item)
-  proved require if starter is some(line) {
-    line.is_rounded_from(order.dough_kg.units * order.starter_percent() / order.dough_percent())
-  }
-
+  proved require starter?.code == order.starter?.code
+  proved require if starter is some(line) { line.is_rounded_from(order.starter_needed()) }
+  claim if succeeds { result.tops_up(plant, order, item, starter, batches) }
   claim if succeeds { result.meets(order, item, starter) }
   claim if succeeds { result.is_well_placed(plant, batches) }
 
@@ -156,7 +160,7 @@ fn weigh(
   batches: BatchNumber,
 ) -> Line {
   claim if succeeds {
-    result.code == code and result.steps > 0 and result.is_rounded_from(weight)
+    result.code == code and result.weighs(plant, weight, batches)
   }
 
   claim if succeeds { result.is_well_placed(plant, batches) }

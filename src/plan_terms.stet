@@ -90,6 +90,37 @@ spec fn Line.is_well_placed(self, plant: Plant, batches: Int) -> Bool {
     }
 }
 
+// Whether it's this weight in whole steps of the best scale, with enough for a load in every batch.
+spec fn Line.weighs(self, plant: Plant, weight: Int, batches: Int) -> Bool {
+  plant.is_best_scale(@scale, weight, batches)
+    and @is_rounded_from(weight)
+    and milligrams(self) >= @scale.min_kg.units * batches
+}
+
+// Whether it weighs what the starter doesn't bring of an ingredient, if there's any.
+spec fn Line.tops_up(
+  self,
+  plant: Plant,
+  order: Order,
+  item: Ingredient,
+  starter: Line?,
+  batches: Int,
+) -> Bool {
+  if item.in_starter == item.percent {
+    @steps == 0
+  } else {
+    @weighs(plant, order.fresh_needed(item, milligrams(starter)), batches)
+  }
+}
+
+spec fn Plan.is_on_best_scales(self, plant: Plant, order: Order) -> Bool {
+  (@starter is not some(line) or line.weighs(plant, order.starter_needed(), @batches))
+    and @fresh.size == order.ingredients.size
+    and every at in 0..@fresh.size {
+      @fresh[at].tops_up(plant, order, order.ingredients[at], @starter, @batches)
+    }
+}
+
 // Rounding down can't take a weight below a scale's least, which is a whole number of steps.
 proof fn stays_heavy_enough(weight: Int, least: Int, step: Int, batches: Int) {
   require step > 0 and least > 0 and batches > 0 and least % step == 0 and weight >= least * batches

@@ -58,6 +58,13 @@ pub fn Scale.can_weigh(self, weight: Milligrams, batches: BatchNumber) -> Bool {
   weight >= @min_kg.units * batches
 }
 
+// How many loads the largest batch takes, if the whole order has this weight.
+fn Scale.loads_per_batch(self, weight: Milligrams, batches: BatchNumber) -> Size {
+  claim result == @loads_for(weight, batches)
+
+  @load_count((weight / @step()).ceil_div(batches))
+}
+
 // A card treats hand additions as one more scale, which weighs anything from a single step.
 pub fn Plant.hand(self) -> Scale {
   step = @hand_step_g.units
@@ -70,20 +77,47 @@ pub fn Plant.hand(self) -> Scale {
   }
 }
 
+// Whether it's a person, who weighs anything from one hand step to the most that a dose can count.
+pub spec fn Plant.is_by_hand(self, scale: Scale) -> Bool {
+  scale.number == 0
+    and scale.step_g == @hand_step_g
+    and scale.min_kg.units == @hand_step_g.units
+    and scale.max_kg.units == @hand_step_g.units * 65_535
+}
+
+spec fn Scale.loads_for(self, weight: Int, batches: Int) -> Int {
+  opaque
+
+  @fewest_loads(shares.exact_share(weight / @step_g.units, batches, 0))
+}
+
+spec fn Scale.is_better_than(self, other: Scale, weight: Int, batches: Int) -> Bool {
+  loads = @loads_for(weight, batches)
+  other_loads = other.loads_for(weight, batches)
+  loads < other_loads or (loads == other_loads and @step_g.units < other.step_g.units)
+}
+
+// Whether a weight goes by hand if it's too light for every scale, and otherwise on a scale that
+// it's heavy enough for, when no other such scale is better.
+pub spec fn Plant.is_best_scale(self, chosen: Scale, weight: Int, batches: Int) -> Bool {
+  if every scale in @scales { weight < scale.min_kg.units * batches } {
+    @is_by_hand(chosen)
+  } else {
+    @scales.has(chosen) and weight >= chosen.min_kg.units * batches and every other in @scales {
+      weight < other.min_kg.units * batches or not other.is_better_than(chosen, weight, batches)
+    }
+  }
+}
+
 // Chooses where to weigh an ingredient, given its weight in the whole order. Dosing steps are
 // scarce, so the scale that needs the fewest loads wins, and then the finest.
 pub fn Plant.scale_for(self, weight: Milligrams, batches: BatchNumber) -> Scale {
   claim result.is_hand() == every scale in @scales { weight < scale.min_kg.units * batches }
-  claim if result.is_hand() {
-    result == @hand()
-  } else {
-    @scales.has(result) and weight >= result.min_kg.units * batches
-  }
+  claim @is_best_scale(result, weight, batches)
 
-  best = @scales.filter(scale => scale.can_weigh(weight, batches)).min_by(scale => {
-    largest_share = (weight / scale.step()).ceil_div(batches)
-    (scale.load_count(largest_share), scale.step())
-  })
+  best = @scales
+    .filter(scale => scale.can_weigh(weight, batches))
+    .min_by(scale => { (scale.loads_per_batch(weight, batches), scale.step()) })
 
   best else @hand()
 }

@@ -24,6 +24,13 @@ test "what's too heavy for one load goes where it needs the fewest" {
   expect chosen(150 * kilogram) == "silo"
 }
 
+test "of two scales that are as good, the first listed is chosen" {
+  micro = sample_plant().scales[2]
+  twin = Scale { ..micro, number: 9, name: "twin", max_kg: 4 }
+  expect Plant { ..sample_plant(), scales: [micro, twin] }.scale_for(kilogram, 1).name == "micro"
+  expect Plant { ..sample_plant(), scales: [twin, micro] }.scale_for(kilogram, 1).name == "twin"
+}
+
 test "what's too light for every scale in each batch is added by hand" {
   expect chosen(50 * gram) == "micro"
   expect chosen(50 * gram - 1) == "by hand"
