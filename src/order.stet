@@ -45,6 +45,16 @@ pub spec fn Order.starter_needed(self) -> Int {
   @dough_kg.units * @starter_percent() / @dough_percent()
 }
 
+// The milligrams of an ingredient that the recipe has outside the starter, rounded down.
+pub spec fn Order.fresh_in_recipe(self, item: Ingredient) -> Int {
+  @dough_kg.units * (item.percent.units - item.in_starter.units) / @dough_percent()
+}
+
+// How many things have to be weighed: the starter, and each ingredient that isn't all in it.
+pub spec fn Order.dosed_count(self) -> Int {
+  @ingredients.count(item => item.in_starter < item.percent) + if @starter is none { 0 } else { 1 }
+}
+
 // The milligrams of an ingredient that are still needed after this much starter, rounded down.
 pub spec fn Order.fresh_needed(self, item: Ingredient, starter: Int) -> Int {
   dough_percent = @dough_percent()
@@ -106,6 +116,7 @@ pub fn Order.weight_in_starter(self, ingredient: Ingredient, starter: Int) -> In
 pub fn Order.fresh_weight(self, ingredient: Ingredient, starter: Milligrams) -> Milligrams {
   require @ingredients.has(ingredient) and starter <= @starter_weight()
   claim result == @fresh_needed(ingredient, starter)
+  claim result >= @fresh_in_recipe(ingredient)
   claim @is_on_target(ingredient, result, starter, 1)
 
   dough_parts = i128(@dough_parts())
@@ -115,6 +126,10 @@ pub fn Order.fresh_weight(self, ingredient: Ingredient, starter: Milligrams) -> 
   target = starter_parts * @dough_kg.units * ingredient.percent.units
   in_starter = dough_parts * starter * ingredient.in_starter.units
   proof starter_fits(
+    @dough_kg.units, ingredient.percent.units, dough_parts, starter, ingredient.in_starter.units,
+    starter_parts,
+  )
+  proof starter_leaves_enough(
     @dough_kg.units, ingredient.percent.units, dough_parts, starter, ingredient.in_starter.units,
     starter_parts,
   )
@@ -133,6 +148,26 @@ proof fn starter_fits(dough: Int, part: Int, parts: Int, starter: Int, held: Int
     and 0 <= held <= part
     and starter * parts <= dough * held_parts
   claim parts * starter * held <= held_parts * dough * part
+}
+
+// Nor does it leave less to weigh fresh than the recipe has outside the starter.
+proof fn starter_leaves_enough(
+  dough: Int,
+  part: Int,
+  parts: Int,
+  starter: Int,
+  held: Int,
+  held_parts: Int,
+) {
+  require dough >= 0 and parts > 0 and held_parts > 0 and 0 <= held <= part
+  require starter * parts <= dough * held_parts
+  claim (held_parts * dough * part - parts * starter * held) / (parts * held_parts)
+    >= dough * (part - held) / parts
+
+  least = dough * (part - held) / parts
+  prove least * parts <= dough * (part - held)
+  prove parts * starter * held <= held_parts * dough * held
+  prove least * (parts * held_parts) <= held_parts * dough * part - parts * starter * held
 }
 
 // Rounding a fresh weight down to whole steps leaves its ingredient within one step.

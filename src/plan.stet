@@ -84,13 +84,27 @@ pub fn make(plant: Plant, order: Order) -> Plan {
   }
 
   claim if succeeds { result.is_on_best_scales(plant, order) }
-  claim if succeeds { result.never_overfills(plant) }
+  claim if succeeds { result.never_overfills(plant) and result.fits_on_cards() }
+
+  // It never takes more batches than it has to.
+  claim if succeeds {
+    result.batches >= bowls_needed(plant, order) and needs_at_least(plant, order, result.batches)
+  }
+
+  // An order is only refused for a reason that's true.
+  claim (fails :too_many_ingredients(_)) == (order.dosed_count() > 12)
+  claim if fails :too_many_batches { needs_at_least(plant, order, 65_536) }
+  claim if fails :too_light(name, batches) {
+    needs_at_least(plant, order, batches) and has_trace(plant, order, name, batches)
+  }
 
   fresh_count = order.ingredients.count(ingredient => not ingredient.is_all_in_starter())
   count = fresh_count + if order.starter is none { 0 } else { 1 }
   if count > max_doses { fail Problem.too_many_ingredients(count) }
 
   for batches in order.dough_kg.units.ceil_div(plant.bowl_kg.units)..=max_batches {
+    invariant needs_at_least(plant, order, batches)
+
     plan = in_batches(plant, order, batches)
     if plan.fits(plant) { return plan }
   }
@@ -100,15 +114,28 @@ pub fn make(plant: Plant, order: Order) -> Plan {
 
 // Only the first batch has to be tested, since it has the largest share of every line.
 fn Plan.fits(self, plant: Plant) -> Bool {
-  claim if result { @never_overfills(plant) }
+  claim result == (@never_overfills(plant) and @fits_on_cards())
 
   lines = @lines()
   weight = lines.sum(line => line.steps.ceil_div(@batches) * line.scale.step())
   dose_count = lines.sum(line => line.scale.load_count(line.steps.ceil_div(@batches)))
+  prove weight == @batch_weight(1) and dose_count == @dose_count(1)
+  prove every number in 1..=@batches {
+    @batch_weight(number) <= weight and @dose_count(number) <= dose_count
+  } by {
+    @first_is_largest(number)
+  }
+
   weight <= plant.bowl_kg.units and dose_count <= max_doses
 }
 
 fn in_batches(plant: Plant, order: Order, batches: BatchNumber) -> Plan {
+  claim if fails problem {
+    problem is :too_light(name, count)
+      and count == batches
+      and has_trace(plant, order, name, batches)
+  }
+
   claim if succeeds {
     result.batches == batches and result.is_on_best_scales(plant, order)
   }
@@ -135,6 +162,12 @@ fn fresh_line(
   proved require order.ingredients.has(item)
   proved require starter?.code == order.starter?.code
   proved require if starter is some(line) { line.is_rounded_from(order.starter_needed()) }
+  claim if fails problem {
+    problem is :too_light(name, count)
+      and count == batches
+      and has_trace(plant, order, name, batches)
+  }
+
   claim if succeeds { result.tops_up(plant, order, item, starter, batches) }
   claim if succeeds { result.meets(order, item, starter) }
   claim if succeeds { result.is_well_placed(plant, batches) }
@@ -159,6 +192,11 @@ fn weigh(
   weight: Milligrams,
   batches: BatchNumber,
 ) -> Line {
+  claim fails == is_unweighable(plant, weight, batches)
+  claim if fails problem {
+    problem is :too_light(what, count) and what == name and count == batches
+  }
+
   claim if succeeds {
     result.code == code and result.weighs(plant, weight, batches)
   }

@@ -28,6 +28,10 @@ spec fn Plan.all_lines(self) -> [Line] {
   if @starter is some(starter) { [starter] + @fresh } else { @fresh }
 }
 
+spec fn Plan.batch_weight(self, number: Int) -> Int {
+  @all_lines().sum(line => line.steps_in(number, @batches) * line.scale.step_g.units)
+}
+
 spec fn Plan.dose_count(self, number: Int) -> Int {
   @all_lines().sum(line => line.loads_in(number, @batches))
 }
@@ -73,10 +77,41 @@ spec fn Plan.meets(self, order: Order) -> Bool {
 }
 
 spec fn Plan.never_overfills(self, plant: Plant) -> Bool {
-  every number in 1..=@batches {
-    @all_lines().sum(line => line.steps_in(number, @batches) * line.scale.step_g.units)
-      <= plant.bowl_kg.units
+  every number in 1..=@batches { @batch_weight(number) <= plant.bowl_kg.units }
+}
+
+spec fn Plan.fits_on_cards(self) -> Bool {
+  every number in 1..=@batches { @dose_count(number) <= 12 }
+}
+
+spec fn bowls_needed(plant: Plant, order: Order) -> Int {
+  (order.dough_kg.units + plant.bowl_kg.units - 1) / plant.bowl_kg.units
+}
+
+// Whether any fewer batches would overfill the bowl or a card.
+spec fn needs_at_least(plant: Plant, order: Order, batches: Int) -> Bool {
+  every fewer in bowls_needed(plant, order)..min(batches, 65_536) {
+    in_batches(plant, order, fewer) returns plan
+      and not (plan.never_overfills(plant) and plan.fits_on_cards())
   }
+}
+
+// Whether each batch's part of a weight is too light for every scale, and less than a hand step.
+spec fn is_unweighable(plant: Plant, weight: Int, batches: Int) -> Bool {
+  weight < plant.hand_step_g.units * batches
+    and every scale in plant.scales { weight < scale.min_kg.units * batches }
+}
+
+// Whether the recipe has too little to weigh of the starter or the fresh ingredient of this name.
+spec fn has_trace(plant: Plant, order: Order, name: Str, batches: Int) -> Bool {
+  (order.starter is some(starter)
+      and starter.name == name
+      and is_unweighable(plant, order.starter_needed(), batches))
+    or any item in order.ingredients {
+      item.name == name
+        and item.in_starter < item.percent
+        and is_unweighable(plant, order.fresh_in_recipe(item), batches)
+    }
 }
 
 // Whether it's on one of the plant's scales, or else by hand and too light for all of them.
@@ -125,4 +160,16 @@ spec fn Plan.is_on_best_scales(self, plant: Plant, order: Order) -> Bool {
 proof fn stays_heavy_enough(weight: Int, least: Int, step: Int, batches: Int) {
   require step > 0 and least > 0 and batches > 0 and least % step == 0 and weight >= least * batches
   claim weight / step * step >= least * batches
+}
+
+proof fn Plan.first_is_largest(self, number: Int) {
+  require number >= 1
+  claim @batch_weight(number) <= @batch_weight(1)
+  claim @dose_count(number) <= @dose_count(1)
+
+  prove every line in @all_lines() {
+    line.loads_in(number, @batches) <= line.loads_in(1, @batches)
+  } by {
+    line.scale.more_takes_more_loads(line.steps_in(number, @batches), line.steps_in(1, @batches))
+  }
 }

@@ -121,3 +121,8 @@ pub fn Plant.scale_for(self, weight: Milligrams, batches: BatchNumber) -> Scale 
 
   best else @hand()
 }
+
+pub proof fn Scale.more_takes_more_loads(self, less: Int, more: Int) {
+  require 0 <= less <= more
+  claim @fewest_loads(less) <= @fewest_loads(more)
+}
