@@ -27,12 +27,40 @@ pub type Doses = List<Dose> where 1 <= it.size <= max_doses
 pub data Card { product: Product, number: BatchNumber, batches: BatchNumber, doses: Doses }
   where number <= batches
 
+spec fn word_at(bytes: [u8], at: Int) -> Int {
+  if 0 <= at < bytes.size - 1 { bytes[at] * 256 + bytes[at + 1] } else { -1 }
+}
+
+// Whether a card's bytes have everything where legacy/card.h puts it, leaving the checksum aside.
+// The numbers are copied from there, so that a slip in a constant above can't change them too.
+pub spec fn Card.is_packed_in(self, bytes: [u8]) -> Bool {
+  bytes.size == 64
+    and bytes[0] == 'B'
+    and bytes[1] == 16 + @doses.size
+    and (every at in 0..8 {
+      bytes[2 + at] == if at < @product.size { @product[at] } else { ' ' }
+    })
+    and word_at(bytes, 10) == @number
+    and word_at(bytes, 12) == @batches
+    and (every at, dose in @doses { dose.is_packed_in(bytes, 14 + 4 * at) })
+    and every at in 14 + 4 * @doses.size..62 { bytes[at] == 0 }
+}
+
+spec fn Dose.is_packed_in(self, bytes: [u8], at: Int) -> Bool {
+  word_at(bytes, at) == @ingredient * 16 + @scale and word_at(bytes, at + 2) == @steps
+}
+
 pub fn Card.pack(self) -> List<u8> {
+  claim @is_packed_in(result)
+
   var bytes: List<u8> = [magic, u8((version << 4) | @doses.size)]
   bytes.extend(@product.pad_end(product_size))
   bytes.put_be16(u16(@number))
   bytes.put_be16(u16(@batches))
-  for dose in @doses {
+  for done, dose in @doses {
+    invariant bytes.size == 14 + 4 * done
+    invariant every at in 0..done { @doses[at].is_packed_in(bytes, 14 + 4 * at) }
+
     bytes.put_be16(u16((dose.ingredient << 4) | dose.scale))
     bytes.put_be16(u16(dose.steps))
   }
