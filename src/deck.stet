@@ -17,7 +17,20 @@ pub type Fault =
 
 pub data Mismatch { number: BatchNumber, fault: Fault }
 
+// Whether these are the steps of the plant's hand additions and scales, and of no other scale.
+spec fn are_resolutions_of(plant: Plant, resolutions: Resolutions) -> Bool {
+  resolutions[0] == plant.hand_step_g.units
+    and (every scale in plant.scales { resolutions[scale.number] == scale.step_g.units })
+    and every number in 1..16 {
+      resolutions[number] == 0 or any scale in plant.scales { scale.number == number }
+    }
+}
+
 pub fn write(plant: Plant, plan: Plan) -> Deck {
+  // Wrong resolutions would pass the comparison, since both sides use them.
+  claim before OldCards.write(given, _) { are_resolutions_of(plant, given) }
+  claim before OldCards.read(given, _) { are_resolutions_of(plant, given) }
+
   claim if succeeds { compare never failed and result.views.size == plan.batches }
 
   resolutions = resolutions_of(plant)
@@ -56,8 +69,24 @@ fn read(resolutions: Resolutions, writer: Writer, card: [u8]) -> View {
 }
 
 fn resolutions_of(plant: Plant) -> Resolutions {
+  claim are_resolutions_of(plant, result)
+
   var resolutions: Resolutions = [0; 16]
-  for scale in plant.scales + [plant.hand()] { resolutions[scale.number] = scale.step() }
+  for at, scale in plant.scales {
+    invariant every done in 0..at {
+      resolutions[plant.scales[done].number] == plant.scales[done].step_g.units
+    }
+
+    invariant every number in 0..16 {
+      resolutions[number] == 0 or any listed in plant.scales { listed.number == number }
+    }
+
+    proof plant.numbers_differ()
+    resolutions[scale.number] = scale.step()
+  }
+
+  hand = plant.hand()
+  resolutions[hand.number] = hand.step()
   resolutions
 }
 

@@ -48,3 +48,13 @@ test "a plan for scales that the plant doesn't have is caught" {
     fault: :unwritable(:bad_scale),
   }
 }
+
+test "the C code is given each scale's step under its number, in whatever order they're listed" {
+  var plant = sample_plant()
+  plant.scales[0].number = 15
+  _ = write(plant, planning.make(plant, sample_order()))
+
+  steps: Resolutions = [100, 0, 20_000, 1000, 0, 0, 0, 0, 0, 0, 0, 0, 0, 0, 0, 100_000]
+  expect OldCards.write.calls.map(call => call.args.resolutions) == List.filled(3, steps)
+  expect OldCards.read.calls.map(call => call.args.resolutions) == List.filled(6, steps)
+}
