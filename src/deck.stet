@@ -1,11 +1,14 @@
 // Writes an order's cards, and checks each against the old writer's with the old reader.
-import ./card { BatchNumber, Card }
+part deck_terms
+
+import ./card { BatchNumber, Card, Dose }
 import ./old_cards { OldCards, Refusal, Resolutions, View, Weighing }
 import ./plan { Plan }
 import ./plant { Plant }
 
 // The cards in order, and what the old reader sees on each.
 pub type Deck { pub readonly bytes: List<u8>, pub readonly views: List<View> }
+  claim @bytes.size == 64 * @views.size
 
 pub type Writer = old_writer | new_writer
 
@@ -17,15 +20,6 @@ pub type Fault =
 
 pub data Mismatch { number: BatchNumber, fault: Fault }
 
-// Whether these are the steps of the plant's hand additions and scales, and of no other scale.
-spec fn are_resolutions_of(plant: Plant, resolutions: Resolutions) -> Bool {
-  resolutions[0] == plant.hand_step_g.units
-    and (every scale in plant.scales { resolutions[scale.number] == scale.step_g.units })
-    and every number in 1..16 {
-      resolutions[number] == 0 or any scale in plant.scales { scale.number == number }
-    }
-}
-
 pub fn write(plant: Plant, plan: Plan) -> Deck {
   // Wrong resolutions would pass the comparison, since both sides use them.
   claim before OldCards.write(given, _) { are_resolutions_of(plant, given) }
@@ -33,9 +27,29 @@ pub fn write(plant: Plant, plan: Plan) -> Deck {
 
   claim if succeeds { compare never failed and result.views.size == plan.batches }
 
+  // It has the plan's cards, each once and in order, and each is the very card that was compared.
+  claim if succeeds {
+    every at, view in result.views {
+      is_batch(plant, plan, at + 1, card_at(result.bytes, at), view)
+    }
+  }
+
+  claim if succeeds {
+    every at, view in result.views {
+      was_read_as(card_at(result.bytes, at), view) and old_writer_agreed(view)
+    }
+  }
+
   resolutions = resolutions_of(plant)
   var bytes = List<u8>(), views = List<View>()
-  for number in 1..=plan.batches {
+  for done in 0..plan.batches {
+    invariant views.size == done and bytes.size == 64 * done
+    invariant every at, seen in views { is_batch(plant, plan, at + 1, card_at(bytes, at), seen) }
+    invariant every at, seen in views {
+      was_read_as(card_at(bytes, at), seen) and old_writer_agreed(seen)
+    }
+
+    number = done + 1
     card = plan.card(number)
     packed = card.pack()
     view = compare(resolutions, in_weights(resolutions, card), packed) catch fault {
@@ -53,7 +67,7 @@ pub fn write(plant: Plant, plan: Plan) -> Deck {
 fn compare(resolutions: Resolutions, planned: View, new_card: [u8]) -> View {
   claim if succeeds { result == planned }
   claim if succeeds {
-    any OldCards.read(_, card) returned seen { card == new_card and seen == planned }
+    was_read_as(new_card, planned) and old_writer_agreed(planned)
   }
 
   old_card = OldCards.write(resolutions, planned) catch why { fail Fault.unwritable(why) }
@@ -91,6 +105,10 @@ fn resolutions_of(plant: Plant) -> Resolutions {
 }
 
 fn in_weights(resolutions: Resolutions, card: Card) -> View {
+  claim every plant: Plant {
+    if are_resolutions_of(plant, resolutions) { is_seen_as(plant, card, result) }
+  }
+
   weighings = card.doses.map(dose => Weighing {
     ingredient: u16(dose.ingredient),
     scale: u8(dose.scale),

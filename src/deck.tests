@@ -58,3 +58,11 @@ test "the C code is given each scale's step under its number, in whatever order 
   expect OldCards.write.calls.map(call => call.args.resolutions) == List.filled(3, steps)
   expect OldCards.read.calls.map(call => call.args.resolutions) == List.filled(6, steps)
 }
+
+test "every card is compared, up to the last" {
+  deck = sample_deck()
+  OldCards.write.answer_next(deck.bytes[..64])
+  OldCards.write.answer_next(deck.bytes[64..128])
+  OldCards.write.answer_next(deck.bytes[64..128])
+  expect sample_deck() fails Mismatch { number: 3, fault: :different(_, _) }
+}
