@@ -10,9 +10,17 @@ import ./plan { Problem }
 import ./plant { Plant }
 import ./sheet
 
-// Nothing is saved but a deck whose cards have all been compared.
+// Nothing is saved but a deck whose cards have all been compared, and that was planned for the
+// plant and the order that were read.
 claim before io.save(_, saved, _) {
-  any deck.write(_, _) returned checked { saved == checked.bytes }
+  any deck.write(written_for, written) returned checked {
+    saved == checked.bytes and any plan.make(planned_for, ordered) returned planned {
+      planned == written
+        and planned_for == written_for
+        and read<Plant> returned planned_for
+        and read<Order> returned ordered
+    }
+  }
 }
 
 claim never uses files except [files.read, io.save]
