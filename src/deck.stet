@@ -25,7 +25,7 @@ pub fn write(plant: Plant, plan: Plan) -> Deck {
   claim before OldCards.write(given, _) { are_resolutions_of(plant, given) }
   claim before OldCards.read(given, _) { are_resolutions_of(plant, given) }
 
-  claim if succeeds { compare never failed and result.views.size == plan.batches }
+  claim if succeeds { compare never failed and shows(plant, plan, result.views) }
 
   // It has the plan's cards, each once and in order, and each is the very card that was compared.
   claim if succeeds {

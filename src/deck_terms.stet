@@ -26,7 +26,7 @@ spec fn old_writer_agreed(view: View) -> Bool {
 }
 
 // Whether a weighing is the dose, as the plant's scales weigh it.
-spec fn is_weighed_as(plant: Plant, dose: Dose, weighing: Weighing) -> Bool {
+pub spec fn is_weighed_as(plant: Plant, dose: Dose, weighing: Weighing) -> Bool {
   weighing.ingredient == dose.ingredient
     and weighing.scale == dose.scale
     and (dose.scale != 0 or weighing.milligrams == dose.steps * plant.hand_step_g.units)
@@ -35,7 +35,7 @@ spec fn is_weighed_as(plant: Plant, dose: Dose, weighing: Weighing) -> Bool {
     }
 }
 
-spec fn is_seen_as(plant: Plant, card: Card, view: View) -> Bool {
+pub spec fn is_seen_as(plant: Plant, card: Card, view: View) -> Bool {
   view.product == card.product
     and view.number == card.number
     and view.batches == card.batches
@@ -43,10 +43,18 @@ spec fn is_seen_as(plant: Plant, card: Card, view: View) -> Bool {
     and every at, dose in card.doses { is_weighed_as(plant, dose, view.weighings[at]) }
 }
 
-// Whether these bytes and this view are both of the plan's batch that has this number.
-spec fn is_batch(plant: Plant, plan: Plan, number: Int, bytes: [u8], view: View) -> Bool {
+spec fn shows_batch(plant: Plant, plan: Plan, number: Int, view: View) -> Bool {
   1 <= number <= plan.batches
     and plan.card(number) returns _
-    and plan.card(number).is_packed_in(bytes)
     and is_seen_as(plant, plan.card(number), view)
+}
+
+// Whether these are the views of the plan's cards, each once and in order.
+pub spec fn shows(plant: Plant, plan: Plan, views: [View]) -> Bool {
+  views.size == plan.batches and every at, view in views { shows_batch(plant, plan, at + 1, view) }
+}
+
+// Whether these bytes and this view are both of the plan's batch that has this number.
+spec fn is_batch(plant: Plant, plan: Plan, number: Int, bytes: [u8], view: View) -> Bool {
+  shows_batch(plant, plan, number, view) and plan.card(number).is_packed_in(bytes)
 }

@@ -8,6 +8,7 @@ import ./deck { Fault, Mismatch }
 import ./order { Order }
 import ./plan { Problem }
 import ./plant { Plant }
+import ./rules
 import ./sheet
 
 // Nothing is saved but a deck whose cards have all been compared, and that was planned for the
@@ -19,6 +20,7 @@ claim before io.save(_, saved, _) {
         and planned_for == written_for
         and read<Plant> returned planned_for
         and read<Order> returned ordered
+        and rules.are_kept(planned_for, ordered, checked.views)
     }
   }
 }
@@ -99,6 +101,7 @@ fn run(options: Options) {
     fail Failure { trouble: :cards_differ, message: "batch {number}: {explain_fault(fault)}" }
   }
 
+  proof rules.follow_from_plan(the_plant, the_order, the_plan, cards.views)
   if options.out is some(out) { save(out, cards.bytes, options) }
   io.write_stdout(sheet.text(the_order, the_plan, cards)) catch e {
     fail Failure { trouble: :lost_output, message: "the sheet is incomplete: {e.unquoted()}" }

@@ -194,3 +194,9 @@ pub proof fn Order.rounds_starter(self, item: Ingredient, starter: Int, step: In
   // It's at most the whole starter, so it has at most the whole of the starter's error.
   @has_parts(item)
 }
+
+pub proof fn Order.codes_differ(self) {
+  claim every a in 0..@ingredients.size {
+    every b in 0..a { @ingredients[a].code != @ingredients[b].code }
+  }
+}

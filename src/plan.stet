@@ -44,17 +44,7 @@ pub fn Plan.card(self, number: BatchNumber) -> Card {
   require number <= @batches
   claim result.product == @product and result.number == number and result.batches == @batches
 
-  // The card has this batch's share of each ingredient on its scale, and nothing else.
-  claim every code: Int, scale: Int {
-    steps_dosed(result.doses, code, scale)
-      == steps_planned(@all_lines(), code, scale, number, @batches)
-  }
-
-  // No dose is too light or too heavy for its scale, and none is split more than it has to be.
-  claim every dose in result.doses {
-    any line in @all_lines() { line.has_load(dose) }
-  }
-
+  claim @is_dosed_by(number, result.doses)
   claim result.doses.size == @dose_count(number)
 
   lines = @lines()
@@ -78,13 +68,7 @@ pub fn Plan.card(self, number: BatchNumber) -> Card {
 
 // Returns the plan with the fewest batches that fit in the bowl and on a card.
 pub fn make(plant: Plant, order: Order) -> Plan {
-  claim if succeeds { result.meets(order) }
-  claim if succeeds {
-    every line in result.all_lines() { line.is_well_placed(plant, result.batches) }
-  }
-
-  claim if succeeds { result.is_on_best_scales(plant, order) }
-  claim if succeeds { result.never_overfills(plant) and result.fits_on_cards() }
+  claim if succeeds { result.is_made_for(plant, order) }
 
   // It never takes more batches than it has to.
   claim if succeeds {

@@ -1,7 +1,7 @@
 // The terms that plan.stet's claims use, and their lemmas. None of this is built.
 part of plan
 
-spec fn Line.steps_in(self, number: Int, batches: Int) -> Int {
+pub spec fn Line.steps_in(self, number: Int, batches: Int) -> Int {
   shares.exact_share(@steps, batches, number - 1)
 }
 
@@ -24,11 +24,11 @@ spec fn Line.has_load(self, dose: Dose) -> Bool {
     and @scale.min_kg.units <= dose.steps * @scale.step_g.units <= @scale.max_kg.units
 }
 
-spec fn Plan.all_lines(self) -> [Line] {
+pub spec fn Plan.all_lines(self) -> [Line] {
   if @starter is some(starter) { [starter] + @fresh } else { @fresh }
 }
 
-spec fn Plan.batch_weight(self, number: Int) -> Int {
+pub spec fn Plan.batch_weight(self, number: Int) -> Int {
   @all_lines().sum(line => line.steps_in(number, @batches) * line.scale.step_g.units)
 }
 
@@ -36,7 +36,7 @@ spec fn Plan.dose_count(self, number: Int) -> Int {
   @all_lines().sum(line => line.loads_in(number, @batches))
 }
 
-spec fn steps_dosed(doses: [Dose], code: Int, scale: Int) -> Int {
+pub spec fn steps_dosed(doses: [Dose], code: Int, scale: Int) -> Int {
   doses.sum(dose => if dose.ingredient == code and dose.scale == scale { dose.steps } else { 0 })
 }
 
@@ -50,7 +50,18 @@ spec fn steps_planned(lines: [Line], code: Int, scale: Int, number: Int, batches
   })
 }
 
-spec fn milligrams(line: Line?) -> Int {
+// Whether the doses are this batch's share of each ingredient on its scale, and nothing else, and
+// none is too light or too heavy for that scale.
+pub spec fn Plan.is_dosed_by(self, number: Int, doses: [Dose]) -> Bool {
+  (every code: Int, scale: Int {
+    steps_dosed(doses, code, scale) == steps_planned(@all_lines(), code, scale, number, @batches)
+  })
+    and every dose in doses {
+      any line in @all_lines() { line.has_load(dose) }
+    }
+}
+
+pub spec fn milligrams(line: Line?) -> Int {
   if line is some(dosed) { dosed.steps * dosed.scale.step_g.units } else { 0 }
 }
 
@@ -154,6 +165,15 @@ spec fn Plan.is_on_best_scales(self, plant: Plant, order: Order) -> Bool {
     and every at in 0..@fresh.size {
       @fresh[at].tops_up(plant, order, order.ingredients[at], @starter, @batches)
     }
+}
+
+// What `make` claims of every plan that it returns.
+pub spec fn Plan.is_made_for(self, plant: Plant, order: Order) -> Bool {
+  @meets(order)
+    and @is_on_best_scales(plant, order)
+    and @never_overfills(plant)
+    and @fits_on_cards()
+    and every line in @all_lines() { line.is_well_placed(plant, @batches) }
 }
 
 // Rounding down can't take a weight below a scale's least, which is a whole number of steps.

@@ -1,0 +1,117 @@
+// Carries the planner's claims through the cards to the old reader's view of them.
+part of rules
+
+// Whether each line has a code of its own, and any that's dosed is weighed in this plant.
+spec fn are_usable(plant: Plant, lines: [Line]) -> Bool {
+  have_own_codes(lines) and every line in lines { line.steps == 0 or has_scale(plant, line.scale) }
+}
+
+spec fn have_own_codes(lines: [Line]) -> Bool {
+  every a in 0..lines.size {
+    every b in 0..lines.size { a == b or lines[a].code != lines[b].code }
+  }
+}
+
+spec fn has_scale(plant: Plant, scale: Scale) -> Bool {
+  plant.is_by_hand(scale) or plant.scales.has(scale)
+}
+
+// Whether the weighing is one of this line's loads.
+spec fn is_load_of(line: Line, weighing: Weighing) -> Bool {
+  line.steps > 0
+    and weighing.ingredient == line.code
+    and weighing.scale == line.scale.number
+    and line.scale.min_kg.units <= weighing.milligrams <= line.scale.max_kg.units
+}
+
+// Whether the view has this batch's share of each line, in loads of that line and nothing else.
+spec fn has_shares(plan: Plan, number: Int, view: View) -> Bool {
+  (every weighing in view.weighings {
+    any line in plan.all_lines() { is_load_of(line, weighing) }
+  })
+    and every line in plan.all_lines() {
+      in_batch(view.weighings, line.code)
+        == line.steps_in(number, plan.batches) * line.scale.step_g.units
+    }
+}
+
+proof fn lines_are_usable(plant: Plant, order: Order, plan: Plan) {
+  require plan.is_made_for(plant, order)
+  claim are_usable(plant, plan.all_lines())
+
+  order.codes_differ()
+}
+
+proof fn sum_of_one(lines: [Line], at: Int, f: fn(Line) -> Int) {
+  require 0 <= at < lines.size
+    and every other in 0..lines.size { other == at or f(lines[other]) == 0 }
+  claim lines.sum(f) == f(lines[at])
+
+  sum_differs_at(lines, at, f, _ => 0)
+}
+
+proof fn weighs_line(plant: Plant, line: Line, doses: [Dose], weighings: [Weighing]) {
+  require doses.size == weighings.size
+  require every at, dose in doses { deck.is_weighed_as(plant, dose, weighings[at]) }
+  require every dose in doses {
+    dose.ingredient != line.code
+      or (dose.scale == line.scale.number and has_scale(plant, line.scale))
+  }
+
+  claim in_batch(weighings, line.code)
+    == planning.steps_dosed(doses, line.code, line.scale.number) * line.scale.step_g.units
+
+  if doses.size > 0 {
+    weighs_line(plant, line, doses[..doses.size - 1], weighings[..doses.size - 1])
+  }
+}
+
+proof fn view_has_shares(plant: Plant, plan: Plan, number: Int, card: Card, view: View) {
+  require are_usable(plant, plan.all_lines())
+  require plan.is_dosed_by(number, card.doses) and deck.is_seen_as(plant, card, view)
+  claim has_shares(plan, number, view)
+
+  lines = plan.all_lines()
+  prove every at, line in lines {
+    in_batch(view.weighings, line.code)
+      == line.steps_in(number, plan.batches) * line.scale.step_g.units
+  } by {
+    weighs_line(plant, line, card.doses, view.weighings)
+    sum_of_one(
+      lines,
+      at,
+      other => if other.code == line.code and other.scale.number == line.scale.number {
+        other.steps_in(number, plan.batches)
+      } else {
+        0
+      },
+    )
+  }
+}
+
+proof fn shares_add_to_batch(plan: Plan, number: Int, view: View) {
+  require have_own_codes(plan.all_lines()) and has_shares(plan, number, view)
+  claim view.weighings.sum(weighing => weighing.milligrams) == plan.batch_weight(number)
+
+  lines = plan.all_lines()
+  prove every weighing in view.weighings {
+    weighing.milligrams
+      == lines.sum(line => if weighing.ingredient == line.code { weighing.milligrams } else { 0 })
+  } by {
+    if lines.find_where(line => line.code == weighing.ingredient) is some(at) {
+      sum_of_one(lines, at, line => if weighing.ingredient == line.code {
+        weighing.milligrams
+      } else {
+        0
+      })
+    }
+  }
+
+  sum_by_rows_or_columns(
+    view.weighings,
+    lines,
+    (weighing, line) => if weighing.ingredient == line.code { weighing.milligrams } else { 0 },
+    weighing => weighing.milligrams,
+    line => line.steps_in(number, plan.batches) * line.scale.step_g.units,
+  )
+}
