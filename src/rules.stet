@@ -10,18 +10,66 @@ import ./plan as planning { Line, Plan }
 import ./plant { Plant, Scale }
 
 pub spec fn are_kept(plant: Plant, order: Order, views: [View]) -> Bool {
-  views.size >= 1 and every at, view in views {
+  views.size >= 1 and is_on_target(plant, order, views) and every at, view in views {
     view.product == order.product
       and view.number == at + 1
       and view.batches == views.size
       and fits_bowl(plant, view)
       and fits_mixer(plant, view)
+      and every weighing in view.weighings {
+        is_ordered(order, weighing) and is_by_hand_if_light(plant, views, weighing)
+      }
   }
 }
 
 // Rule 1.
 spec fn fits_bowl(plant: Plant, view: View) -> Bool {
   view.weighings.sum(weighing => weighing.milligrams) <= plant.bowl_kg.units
+}
+
+// Rules 2 and 3. A step is that of the scale that weighs it, or the starter's if it's all in there.
+spec fn is_on_target(plant: Plant, order: Order, views: [View]) -> Bool {
+  starter_code = order.starter?.code else 0
+  starter = if order.starter is none { 0 } else { total(views, starter_code) }
+  (order.starter is none or any scale: Scale {
+    is_weighed_on(plant, views, starter_code, scale)
+      and order.is_starter_on_target(starter, scale.step_g.units)
+  })
+    and every item in order.ingredients {
+      weighed_code = if item.in_starter == item.percent { starter_code } else { item.code }
+      any scale: Scale {
+        is_weighed_on(plant, views, weighed_code, scale)
+          and order.is_on_target(item, total(views, item.code), starter, scale.step_g.units)
+      }
+    }
+}
+
+// Whether there's some of this ingredient, and all of it is on this one of the plant's scales.
+spec fn is_weighed_on(plant: Plant, views: [View], code: Int, scale: Scale) -> Bool {
+  has_scale(plant, scale) and total(views, code) > 0 and every view in views {
+    every weighing in view.weighings {
+      weighing.ingredient != code or weighing.scale == scale.number
+    }
+  }
+}
+
+spec fn has_scale(plant: Plant, scale: Scale) -> Bool {
+  plant.is_by_hand(scale) or plant.scales.has(scale)
+}
+
+// Nothing is weighed but the starter and what it doesn't bring in full.
+spec fn is_ordered(order: Order, weighing: Weighing) -> Bool {
+  (order.starter is some(starter) and starter.code == weighing.ingredient)
+    or any item in order.ingredients {
+      item.code == weighing.ingredient and item.in_starter < item.percent
+    }
+}
+
+// Rule 4.
+spec fn is_by_hand_if_light(plant: Plant, views: [View], weighing: Weighing) -> Bool {
+  (weighing.scale == 0) == every scale in plant.scales {
+    total(views, weighing.ingredient) < scale.min_kg.units * views.size
+  }
 }
 
 // Rule 5.
@@ -42,13 +90,4 @@ spec fn in_batch(weighings: [Weighing], code: Int) -> Int {
   weighings.sum(weighing => if weighing.ingredient == code { weighing.milligrams } else { 0 })
 }
 
-pub proof fn follow_from_plan(plant: Plant, order: Order, plan: Plan, views: [View]) {
-  require plan.is_made_for(plant, order) and deck.shows(plant, plan, views)
-  claim are_kept(plant, order, views)
-
-  lines_are_usable(plant, order, plan)
-  prove every at, view in views { fits_bowl(plant, view) and fits_mixer(plant, view) } by {
-    view_has_shares(plant, plan, at + 1, plan.card(at + 1), view)
-    shares_add_to_batch(plan, at + 1, view)
-  }
-}
+spec fn total(views: [View], code: Int) -> Int { views.sum(view => in_batch(view.weighings, code)) }

@@ -1,6 +1,34 @@
 // Carries the planner's claims through the cards to the old reader's view of them.
 part of rules
 
+pub proof fn follow_from_plan(plant: Plant, order: Order, plan: Plan, views: [View]) {
+  require plan.is_made_for(plant, order) and deck.shows(plant, plan, views)
+  claim are_kept(plant, order, views)
+
+  lines_are_usable(plant, order, plan)
+  prove every at, view in views {
+    has_shares(plan, at + 1, view) and fits_bowl(plant, view) and fits_mixer(plant, view)
+  } by {
+    view_has_shares(plant, plan, at + 1, plan.card(at + 1), view)
+    shares_add_to_batch(plan, at + 1, view)
+  }
+
+  prove every line in plan.all_lines() { is_delivered(line, views) } by {
+    delivers(plan, line, views)
+  }
+
+  totals_are_on_target(plant, order, plan, views)
+  prove every view in views {
+    every weighing in view.weighings {
+      is_ordered(order, weighing) and is_by_hand_if_light(plant, views, weighing)
+    }
+  } by {
+    if plan.all_lines().first_where(line => is_load_of(line, weighing)) is some(line) {
+      load_is_in_place(plant, order, plan, views, line, weighing)
+    }
+  }
+}
+
 // Whether each line has a code of its own, and any that's dosed is weighed in this plant.
 spec fn are_usable(plant: Plant, lines: [Line]) -> Bool {
   have_own_codes(lines) and every line in lines { line.steps == 0 or has_scale(plant, line.scale) }
@@ -10,10 +38,6 @@ spec fn have_own_codes(lines: [Line]) -> Bool {
   every a in 0..lines.size {
     every b in 0..lines.size { a == b or lines[a].code != lines[b].code }
   }
-}
-
-spec fn has_scale(plant: Plant, scale: Scale) -> Bool {
-  plant.is_by_hand(scale) or plant.scales.has(scale)
 }
 
 // Whether the weighing is one of this line's loads.
@@ -33,6 +57,15 @@ spec fn has_shares(plan: Plan, number: Int, view: View) -> Bool {
       in_batch(view.weighings, line.code)
         == line.steps_in(number, plan.batches) * line.scale.step_g.units
     }
+}
+
+// Whether the views have all of the line, on its scale.
+spec fn is_delivered(line: Line, views: [View]) -> Bool {
+  total(views, line.code) == planning.milligrams(line) and every view in views {
+    every weighing in view.weighings {
+      weighing.ingredient != line.code or weighing.scale == line.scale.number
+    }
+  }
 }
 
 proof fn lines_are_usable(plant: Plant, order: Order, plan: Plan) {
@@ -114,4 +147,63 @@ proof fn shares_add_to_batch(plan: Plan, number: Int, view: View) {
     weighing => weighing.milligrams,
     line => line.steps_in(number, plan.batches) * line.scale.step_g.units,
   )
+}
+
+proof fn delivers(plan: Plan, line: Line, views: [View]) {
+  require have_own_codes(plan.all_lines()) and plan.all_lines().has(line)
+  require views.size == plan.batches and every at, view in views { has_shares(plan, at + 1, view) }
+  claim is_delivered(line, views)
+
+  line.is_shared_in_full(plan.batches)
+  adds_shares(line, plan.batches, views)
+}
+
+proof fn adds_shares(line: Line, batches: Int, views: [View]) {
+  require every at, view in views {
+    in_batch(view.weighings, line.code) == line.steps_in(at + 1, batches) * line.scale.step_g.units
+  }
+
+  claim total(views, line.code)
+    == range_list(0, views.size).sum(at => line.steps_in(at + 1, batches)) * line.scale.step_g.units
+
+  if views.size > 0 { adds_shares(line, batches, views[..views.size - 1]) }
+}
+
+proof fn totals_are_on_target(plant: Plant, order: Order, plan: Plan, views: [View]) {
+  require plan.is_made_for(plant, order) and are_usable(plant, plan.all_lines())
+  require every line in plan.all_lines() { is_delivered(line, views) }
+  claim is_on_target(plant, order, views)
+
+  starter = planning.milligrams(plan.starter)
+  starter_code = order.starter?.code else 0
+  if plan.starter is some(line) {
+    prove plan.all_lines()[0] == line
+    prove is_weighed_on(plant, views, starter_code, line.scale)
+  }
+
+  prove order.starter is none or total(views, starter_code) == starter
+  prove every at, item in order.ingredients {
+    line = plan.fresh[at]
+    is_weighed_on(
+      plant,
+      views,
+      if item.in_starter == item.percent { starter_code } else { item.code },
+      line.scale,
+    ) and order.is_on_target(item, total(views, item.code), starter, line.scale.step_g.units)
+  } by {
+    prove plan.all_lines().has(plan.fresh[at])
+  }
+}
+
+proof fn load_is_in_place(
+  plant: Plant,
+  order: Order,
+  plan: Plan,
+  views: [View],
+  line: Line,
+  weighing: Weighing,
+) {
+  require plan.is_made_for(plant, order) and views.size == plan.batches
+  require plan.all_lines().has(line) and is_delivered(line, views) and is_load_of(line, weighing)
+  claim is_ordered(order, weighing) and is_by_hand_if_light(plant, views, weighing)
 }
