@@ -1,6 +1,7 @@
 // Tries the rules in NOTES.md on generated plants and orders, judging only by what the old reader
 // sees on the cards. The arithmetic is written from the spec, and shares none of the planner's.
 import ./deck
+import ./model
 import ./old_cards { View, Weighing }
 import ./order { FourPlaces, Ingredient, Order, Starter }
 import ./plan
@@ -163,10 +164,12 @@ fn expect_rules_kept(plant: Plant, order: Order) {
   planned = plan.make(plant, order) catch problem {
     :too_light(name, batches) = problem else panic("these orders fit on cards")
     expect fresh_target(order, name) < F64(hand_step * batches)
+    expect model.cards(plant, order) fails :too_light(name)
     return
   }
 
   views = deck.write(plant, planned).views
+  expect views == model.cards(plant, order)
   expect_batches_fit(plant, views)
   expect_totals_on_target(plant, order, views)
 }

@@ -1,0 +1,105 @@
+// A slow planner for the tests to compare with. It's written from NOTES.md and shares no code with
+// the real one. It tries every scale and every batch, and works in milligrams.
+import ./old_cards { View, Weighing }
+import ./order { Order }
+import ./plant { Plant }
+
+pub type Refusal = too_many_things | too_light(name: Text) | too_many_batches
+
+// One ingredient's weight in the whole order, and the scale that it's on.
+data Portion { code: Int, scale: Int, step: Int, most: Int, weight: Int }
+
+// One of the piles that are left after dealing out a weight, a step at a time.
+fn dealt(weight: Int, step: Int, piles: Int, at: Int) -> Int {
+  (weight / step + piles - 1 - at) / piles * step
+}
+
+fn Portion.loads(self, batches: Int, at: Int) -> List<Int> {
+  share = dealt(@weight, @step, batches, at)
+  var count = 1
+  while count * @most < share { count += 1 }
+  List.filled_by(count, load => dealt(share, @step, count, load))
+}
+
+fn portion(plant: Plant, code: Int, name: Str, weight: Int, batches: Int) -> Portion {
+  var best: Portion? = none
+  for scale in plant.scales {
+    if weight / batches < scale.min_kg.units { continue }
+    step = scale.step_g.units
+    most = scale.max_kg.units
+    tried = Portion { code, scale: scale.number, step, most, weight: weight - weight % step }
+    if best is some(held)
+        and (held.loads(batches, 0).size, held.step) <= (tried.loads(batches, 0).size, step) {
+      continue
+    }
+
+    best = tried
+  }
+
+  if best is some(chosen) { return chosen }
+  step = plant.hand_step_g.units
+  if weight / batches < step { fail Refusal.too_light(name) }
+  Portion { code, scale: 0, step, most: 65_535 * step, weight: weight - weight % step }
+}
+
+fn portions(plant: Plant, order: Order, batches: Int) -> List<Portion> {
+  dough = i128(order.dough_kg.units)
+  whole = i128(order.ingredients.sum(item => item.percent.units))
+  fermented = i128(order.ingredients.sum(item => item.in_starter.units))
+
+  var found = List<Portion>()
+  if order.starter is some(starter) {
+    found.push(portion(plant, starter.code, starter.name, Int(dough * fermented / whole), batches))
+  }
+
+  dosed_starter = i128(found.sum(starter => starter.weight))
+  for item in order.ingredients.filter(item => item.in_starter < item.percent) {
+    wanted = dough * item.percent.units
+    weight = if item.in_starter == 0 {
+      wanted / whole
+    } else {
+      (wanted * fermented - dosed_starter * item.in_starter.units * whole) / (whole * fermented)
+    }
+
+    found.push(portion(plant, item.code, item.name, Int(weight), batches))
+  }
+
+  found
+}
+
+// Returns none if any batch is too much for the bowl or for a card.
+fn cards_in(plant: Plant, order: Order, batches: Int) -> List<View>? {
+  all = portions(plant, order, batches)
+  var views = List<View>()
+  for at in 0..batches {
+    weighings = all.flat_map(it => it.loads(batches, at)
+      .map(milligrams => Weighing { ingredient: u16(it.code), scale: u8(it.scale), milligrams }))
+
+    if weighings.size > 12 or weighings.sum(it => it.milligrams) > plant.bowl_kg.units {
+      return none
+    }
+
+    views.push(View {
+      product: order.product,
+      number: u16(at + 1),
+      batches: u16(batches),
+      weighings,
+    })
+  }
+
+  views
+}
+
+// What the old reader should see on the order's cards.
+pub fn cards(plant: Plant, order: Order) -> List<View> {
+  var things = order.ingredients.count(item => item.in_starter < item.percent)
+  if order.starter is not none { things += 1 }
+  if things > 12 { fail Refusal.too_many_things }
+
+  for batches in 1..=65_535 {
+    if batches * plant.bowl_kg.units < order.dough_kg.units { continue }
+    if cards_in(plant, order, batches) is some(views) { return views }
+  }
+
+  fail Refusal.too_many_batches
+}
