@@ -3,90 +3,15 @@
 import ./deck
 import ./model
 import ./old_cards { View, Weighing }
-import ./order { FourPlaces, Ingredient, Order, Starter }
+import ./order { Ingredient, Order, Percent, Starter }
 import ./plan
 import ./plant { Plant, Scale }
-import ./weights { Grams, Kilograms }
+import ./samples { sample_plant }
+import ./sketches { Fraction, OrderSketch, PlantSketch, starter_code }
+import ./weights { Kilograms }
 
-table Resolution | milligrams: Int {
-  fine           | 500
-  odd            | 7_000
-  medium         | 20_000
-  coarse         | 250_000
-}
-
-// The most that a part can be, in the units of a Percent.
-table Magnitude | limit: Int {
-  trace         | 300
-  minor         | 30_000
-  major         | 900_000
-}
-
-type Sixteenths = Int where 0 <= it <= 16
-type Fraction = Int where 1 <= it <= 1000
-
-data ScaleSketch { resolution: Resolution, least: u8, spare: u16 }
-data PartSketch { magnitude: Magnitude, size: Fraction, in_starter: Sixteenths? }
-
-type ScaleSketches = List<ScaleSketch> where it.size <= 4
-type PartSketches = List<PartSketch> where it.size <= 6
-
-const starter_code = 99
-const hand_step = 10
-
-fn plant_of(bowl: Fraction, sketches: ScaleSketches) -> Plant {
-  var scales = List<Scale>()
-  for at, sketch in sketches {
-    step = sketch.resolution.milligrams
-    least = Int(sketch.least) + 1
-
-    // Each scale takes about 5 kg or more, so that an order has few enough batches to check
-    // quickly.
-    most = min(2 * least + 5_000_000 / step + sketch.spare, 65_535)
-    scales.push(Scale {
-      number: at + 1,
-      name: "scale",
-      step_g: Grams.units(step),
-      min_kg: Kilograms.units(least * step),
-      max_kg: Kilograms.units(most * step),
-    })
-  }
-
-  bowl_kg = Kilograms.units(20_000_000 + bowl * 180_001)
-  Plant { bowl_kg, hand_step_g: Grams.units(hand_step), scales }
-}
-
-fn ingredient_of(code: Int, units: Int, in_starter: Sixteenths?) -> Ingredient {
-  Ingredient {
-    code,
-    name: "{code}",
-    percent: FourPlaces.units(units),
-    in_starter: FourPlaces.units(units * (in_starter else 0) / 16),
-    flour: code == 1,
-  }
-}
-
-fn order_of(dough: Fraction, prefermented: Sixteenths?, parts: PartSketches) -> Order {
-  var ingredients: List<Ingredient> = [ingredient_of(1, 1_000_000, prefermented)]
-  for at, part in parts {
-    units = 100 + part.magnitude.limit * part.size / 1000
-    ingredients.push(ingredient_of(at + 2, units, part.in_starter))
-  }
-
-  has_starter = ingredients.any(item => item.in_starter > 0)
-  starter: Starter? = if has_starter {
-    Starter { code: starter_code, name: "starter" }
-  } else {
-    none
-  }
-
-  Order {
-    product: "ANY",
-    dough_kg: Kilograms.units(20_000_000 + dough * 999_983),
-    starter,
-    ingredients,
-  }
-}
+type Bowls = Int where 1 <= it <= 8
+type Part = Int where 1 <= it <= 49
 
 fn weighings_of(views: [View], code: Int) -> List<Weighing> {
   views.flat_map(view => view.weighings.filter(weighing => weighing.ingredient == code))
@@ -99,7 +24,7 @@ fn scale_of(plant: Plant, weighing: Weighing) -> read Scale? {
 }
 
 fn step_of(plant: Plant, weighing: Weighing) -> Int {
-  scale_of(plant, weighing)?.step_g.units else hand_step
+  scale_of(plant, weighing)?.step_g.units else plant.hand_step_g.units
 }
 
 fn expect_batches_fit(plant: Plant, views: [View]) {
@@ -163,7 +88,7 @@ fn fresh_target(order: Order, name: Str) -> F64 {
 fn expect_rules_kept(plant: Plant, order: Order) {
   planned = plan.make(plant, order) catch problem {
     :too_light(name, batches) = problem else panic("these orders fit on cards")
-    expect fresh_target(order, name) < F64(hand_step * batches)
+    expect fresh_target(order, name) < F64(plant.hand_step_g.units * batches)
     expect model.cards(plant, order) fails :too_light(name)
     return
   }
@@ -174,20 +99,103 @@ fn expect_rules_kept(plant: Plant, order: Order) {
   expect_totals_on_target(plant, order, views)
 }
 
-test "the cards keep every rule" (
-  bowl: Fraction,
-  scales: ScaleSketches,
-  dough: Fraction,
-  prefermented: Sixteenths?,
-  parts: PartSketches,
+test "the cards keep every rule" (plant: PlantSketch, order: OrderSketch) {
+  expect_rules_kept(plant.build(), order.build())
+}
+
+test "the cards keep every rule for an exact number of bowls, or a milligram off" (
+  sketch: PlantSketch,
+  order: OrderSketch,
+  bowls: Bowls,
 ) {
-  expect_rules_kept(plant_of(bowl, scales), order_of(dough, prefermented, parts))
+  plant = sketch.build()
+  dough_kg = Kilograms.units(bowls * plant.bowl_kg.units + each(-1, 0, 1))
+  expect_rules_kept(plant, Order { ..order.build(), dough_kg })
+}
+
+test "the cards keep every rule when their dosing steps run out" (
+  sketch: PlantSketch,
+  order: OrderSketch,
+  filler: Fraction,
+) {
+  plant = sketch.build()
+  things = each(10, 11, 12, 13)
+  crowded = order.with_things_to_dose(things, filler)
+  if things == 13 {
+    expect plan.make(plant, crowded) fails :too_many_ingredients(13)
+    expect model.cards(plant, crowded) fails :too_many_things
+  } else {
+    expect_rules_kept(plant, crowded)
+  }
+}
+
+// Every weight here is whole kilograms in each batch, so nothing is lost to rounding.
+test "an order that fills its bowls to the brim takes no extra batch" (
+  bowls: Bowls,
+  rye: Part,
+  water: Part,
+  starter: Part,
+) {
+  order = Order {
+    product: "BRIM",
+    dough_kg: Kilograms.units(bowls * (100 + water + starter) * 1_000_000),
+    starter: Starter { code: starter_code, name: "starter" },
+    ingredients: [
+      Ingredient {
+        code: 1,
+        name: "wheat",
+        percent: Percent(100 - rye),
+        in_starter: Percent(starter),
+        flour: true,
+      },
+      Ingredient { code: 2, name: "rye", percent: Percent(rye), flour: true },
+      Ingredient {
+        code: 3,
+        name: "water",
+        percent: Percent(water + starter),
+        in_starter: Percent(starter),
+      },
+    ],
+  }
+
+  plant = Plant { ..sample_plant(), bowl_kg: Kilograms(100 + water + starter) }
+  views = deck.write(plant, plan.make(plant, order)).views
+  expect views.map(view => total(view.weighings)) == List.filled(bowls, plant.bowl_kg.units)
+  expect_rules_kept(plant, order)
 }
 
 test "a tiny scale can force so many batches that a trace is too light to weigh" {
   tiny = Scale { number: 1, name: "tiny", step_g: 0.5, min_kg: 0.0005, max_kg: 0.001 }
-  plant = Plant { ..plant_of(1, []), scales: [tiny] }
-  order = order_of(1, none, [PartSketch { magnitude: :minor, size: 1, in_starter: none }])
+  plant = Plant { bowl_kg: 20.180001, hand_step_g: 0.01, scales: [tiny] }
+  order = Order {
+    product: "ANY",
+    dough_kg: 20.999983,
+    starter: none,
+    ingredients: [
+      Ingredient { code: 1, name: "1", percent: 100, flour: true },
+      Ingredient { code: 2, name: "2", percent: 0.013 },
+    ],
+  }
+
   expect plan.make(plant, order) fails :too_light("2", 273)
   expect_rules_kept(plant, order)
+}
+
+test "the largest numbers that the files allow don't overflow" {
+  largest = Scale { number: 15, name: "largest", step_g: 10_000, min_kg: 10, max_kg: 655_350 }
+  plant = Plant { bowl_kg: 1_000_000, hand_step_g: each(0.001, 10_000), scales: [largest] }
+  var ingredients: List<Ingredient> = [
+    Ingredient { code: 1, name: "flour", percent: 100, in_starter: 50, flour: true },
+  ]
+  for code in 100..400 {
+    ingredients.push(Ingredient {
+      code,
+      name: "{code}",
+      percent: 1000,
+      in_starter: if code < 109 { 500 } else { 1000 },
+    })
+  }
+
+  starter = Starter { code: starter_code, name: "starter" }
+  expect_rules_kept(plant, Order { product: "LARGEST", dough_kg: 1_000_000, starter, ingredients })
 }

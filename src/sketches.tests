@@ -1,0 +1,128 @@
+// Plants and orders for generated tests. Any sketch builds one that the command would read.
+import ./order { FourPlaces, Ingredient, Order, Starter }
+import ./plant { Plant, Scale }
+import ./weights { Grams, Kilograms }
+
+table Resolution | milligrams: Int {
+  fine           | 500
+  odd            | 7_000
+  medium         | 20_000
+  coarse         | 250_000
+}
+
+// The most that a part can be, in the units of a Percent.
+table Magnitude | limit: Int {
+  trace         | 300
+  minor         | 30_000
+  major         | 900_000
+}
+
+type Sixteenths = Int where 0 <= it <= 16
+pub type Fraction = Int where 1 <= it <= 1000
+
+data ScaleSketch { resolution: Resolution, least: u8, spare: u16 }
+data FlourSketch { size: Fraction, in_starter: Sixteenths? }
+data PartSketch { magnitude: Magnitude, size: Fraction, in_starter: Sixteenths? }
+
+type ScaleSketches = List<ScaleSketch> where it.size <= 4
+type FlourSketches = List<FlourSketch> where it.size <= 3
+type PartSketches = List<PartSketch> where it.size <= 6
+
+// With no `hand`, hand additions are finer than any scale.
+pub type PlantSketch {
+  bowl: Fraction,
+  hand: Resolution?,
+  numbering: Sixteenths,
+  scales: ScaleSketches,
+}
+
+// The main flour is what the other flours leave of 100 percent.
+pub type OrderSketch {
+  dough: Fraction,
+  prefermented: Sixteenths?,
+  flours: FlourSketches,
+  parts: PartSketches,
+}
+
+pub const starter_code = 99
+
+pub fn PlantSketch.build(self) -> Plant {
+  var scales = List<Scale>()
+  for at, sketch in @scales {
+    step = sketch.resolution.milligrams
+    least = Int(sketch.least) + 1
+
+    // Each scale takes about 5 kg or more, so that an order has few enough batches to check
+    // quickly.
+    most = min(2 * least + 5_000_000 / step + sketch.spare, 65_535)
+    scales.push(Scale {
+      number: (@numbering + 7 * at) % 15 + 1,
+      name: "scale",
+      step_g: Grams.units(step),
+      min_kg: Kilograms.units(least * step),
+      max_kg: Kilograms.units(most * step),
+    })
+  }
+
+  bowl_kg = Kilograms.units(20_000_000 + @bowl * 180_001)
+  Plant { bowl_kg, hand_step_g: Grams.units(@hand?.milligrams else 10), scales }
+}
+
+fn add(
+  edit ingredients: List<Ingredient>,
+  units: Int,
+  in_starter: Sixteenths?,
+  flour: Bool = false,
+) {
+  code = ingredients.size + 1
+  ingredients.push(Ingredient {
+    code,
+    name: "{code}",
+    percent: FourPlaces.units(units),
+    in_starter: FourPlaces.units(units * (in_starter else 0) / 16),
+    flour,
+  })
+}
+
+pub fn OrderSketch.build(self) -> Order {
+  var ingredients = List<Ingredient>()
+  add(
+    edit ingredients,
+    1_000_000 - @flours.sum(flour => 333 * flour.size),
+    @prefermented,
+    flour: true,
+  )
+  for flour in @flours {
+    add(edit ingredients, 333 * flour.size, flour.in_starter, flour: true)
+  }
+
+  for part in @parts {
+    add(edit ingredients, 100 + part.magnitude.limit * part.size / 1000, part.in_starter)
+  }
+
+  has_starter = ingredients.any(item => item.in_starter > 0)
+  starter: Starter? = if has_starter {
+    Starter { code: starter_code, name: "starter" }
+  } else {
+    none
+  }
+
+  Order {
+    product: "ANY",
+    dough_kg: Kilograms.units(20_000_000 + @dough * 999_983),
+    starter,
+    ingredients,
+  }
+}
+
+// Adds ingredients until the order has at least this many things to dose, counting its starter.
+pub fn OrderSketch.with_things_to_dose(self, things: Int, size: Fraction) -> Order {
+  order = @build()
+  var ingredients: List<Ingredient> = copy order.ingredients
+  fresh_count = things - if order.starter is none { 0 } else { 1 }
+  while ingredients.count(item => item.in_starter < item.percent) < fresh_count {
+    add(edit ingredients, 10_000 + 20 * size * ingredients.size, none)
+  }
+
+  Order { ..order, ingredients }
+}
