@@ -34,3 +34,25 @@ test "both writers agree with every field at its limit" {
 test "a product code that a card can't hold is refused" {
   expect Product.of(each("", "rye", "A B", "NINECHARS", "É")) is none
 }
+
+// Has the old reader read a good card with one byte changed, and its checksum made to match.
+fn read_altered(at: Size, byte: u8) -> View {
+  doses: Doses = [Dose { ingredient: 1, scale: 0, steps: 1 }]
+  var bytes = Card { product: "RYE", number: 1, batches: 2, doses }.pack()
+  bytes.truncate(62)
+  bytes[at] = byte
+  bytes.put_be16(checksum(bytes))
+  OldCards.read(resolutions, bytes)
+}
+
+test "the old reader refuses a wrongly packed card, even if its checksum is right" {
+  expect read_altered(11, 2).number == 2
+  expect read_altered(0, 'C') fails :bad_version
+  expect read_altered(1, 0x21) fails :bad_version
+  expect read_altered(1, each(0x10, 0x1d)) fails :bad_dose_count
+  expect read_altered(3, each(0, ' ', 'y')) fails :bad_product
+  expect read_altered(11, each(0, 3)) fails :bad_batch
+  expect read_altered(15, 0) fails :bad_ingredient
+  expect read_altered(17, 0) fails :bad_weight
+  expect read_altered(each(18, 61), 1) fails :bad_dose_count
+}

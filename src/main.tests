@@ -85,6 +85,19 @@ test "cards that don't match exit with 4, and aren't saved" with scenarios {
   })
 }
 
+test "a last card that doesn't match leaves the earlier file as it was" with scenarios {
+  with_tool(() => {
+    planned = plan.make(sample_plant(), sample_order())
+    for number in [1, 2, 2] { OldCards.write.answer_next(planned.card(number).pack()) }
+    write_file("cards", "yesterday's")
+
+    outcome = run_command("plant order -o cards")
+    expect outcome.exit_code == 4 and outcome.stdout == ""
+    expect outcome.stderr.starts_with("batchcards: batch 3: the old card reads as ")
+    expect read_file("cards") == "yesterday's"
+  })
+}
+
 test "whatever fails, the file has the old cards or all of the new ones" with scenarios {
   with_tool(() => {
     write_file("cards", "yesterday's")

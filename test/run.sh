@@ -7,6 +7,18 @@ examples=$(dirname "$0")/../examples
 diff "$examples/country.txt" sheet
 [ "$(wc -c < cards)" -eq 192 ]
 
+# These bytes were worked out from legacy/card.h, with neither writer.
+od -An -v -tx1 cards | tr -d ' \n' | fold -w 64 > hex
+echo >> hex
+diff - hex <<END
+4215434f554e545259200001000305a20499001102e500a101fa014306d001e0
+00230000000000000000000000000000000000000000000000000000000006a2
+4215434f554e545259200002000305a20499001102e500a101fa014306d001e0
+002300000000000000000000000000000000000000000000000000000000ca37
+4215434f554e545259200003000305a20499001102e500a101f9014306d001e0
+002200000000000000000000000000000000000000000000000000000000725e
+END
+
 # Prints an order of flour and as many other ingredients as $1 says, which fills 65,535 bowls.
 large_order() {
   printf '{"product": "LARGE", "dough_kg": 727438.5, "ingredients": ['
