@@ -2,7 +2,7 @@
 // sees on the cards. The arithmetic is written from the spec, and shares none of the planner's.
 import ./deck
 import ./model
-import ./old_cards { View, Weighing }
+import ./old_cards { OldCards, Resolutions, View, Weighing }
 import ./order { Ingredient, Order, Percent, Starter }
 import ./plan
 import ./plant { Plant, Scale }
@@ -12,6 +12,14 @@ import ./weights { Kilograms }
 
 type Bowls = Int where 1 <= it <= 8
 type Part = Int where 1 <= it <= 49
+
+// Reads the bytes that would be saved, as the plant's mixer would.
+fn read_back(plant: Plant, bytes: [u8]) -> List<View> {
+  var steps: Resolutions = [0; 16]
+  steps[0] = plant.hand_step_g.units
+  for scale in plant.scales { steps[scale.number] = scale.step_g.units }
+  bytes.chunks(64).map(card => OldCards.read(steps, card))
+}
 
 fn weighings_of(views: [View], code: Int) -> List<Weighing> {
   views.flat_map(view => view.weighings.filter(weighing => weighing.ingredient == code))
@@ -93,7 +101,7 @@ fn expect_rules_kept(plant: Plant, order: Order) {
     return
   }
 
-  views = deck.write(plant, planned).views
+  views = read_back(plant, deck.write(plant, planned).bytes)
   expect views == model.cards(plant, order)
   expect_batches_fit(plant, views)
   expect_totals_on_target(plant, order, views)
