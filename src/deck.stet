@@ -86,18 +86,7 @@ fn resolutions_of(plant: Plant) -> Resolutions {
   claim are_resolutions_of(plant, result)
 
   var resolutions: Resolutions = [0; 16]
-  for at, scale in plant.scales {
-    invariant every done in 0..at {
-      resolutions[plant.scales[done].number] == plant.scales[done].step_g.units
-    }
-
-    invariant every number in 0..16 {
-      resolutions[number] == 0 or any listed in plant.scales { listed.number == number }
-    }
-
-    proof plant.numbers_differ()
-    resolutions[scale.number] = scale.step()
-  }
+  for scale in plant.scales { resolutions[scale.number] = scale.step() }
 
   hand = plant.hand()
   resolutions[hand.number] = hand.step()

@@ -125,10 +125,6 @@ pub fn Order.fresh_weight(self, ingredient: Ingredient, starter: Milligrams) -> 
   // Both are in milligrams times `dough_parts * starter_parts`, so that nothing is rounded yet.
   target = starter_parts * @dough_kg.units * ingredient.percent.units
   in_starter = dough_parts * starter * ingredient.in_starter.units
-  proof starter_fits(
-    @dough_kg.units, ingredient.percent.units, dough_parts, starter, ingredient.in_starter.units,
-    starter_parts,
-  )
   proof starter_leaves_enough(
     @dough_kg.units, ingredient.percent.units, dough_parts, starter, ingredient.in_starter.units,
     starter_parts,
@@ -141,16 +137,7 @@ proof fn Order.has_parts(self, item: Ingredient) {
   claim @dough_percent() >= item.percent.units and @starter_percent() >= item.in_starter.units
 }
 
-// A starter that isn't above its own target brings no more of an ingredient than the recipe has.
-proof fn starter_fits(dough: Int, part: Int, parts: Int, starter: Int, held: Int, held_parts: Int) {
-  require dough >= 0
-    and held_parts >= 0
-    and 0 <= held <= part
-    and starter * parts <= dough * held_parts
-  claim parts * starter * held <= held_parts * dough * part
-}
-
-// Nor does it leave less to weigh fresh than the recipe has outside the starter.
+// A starter that isn't above its own target leaves at least the recipe's fresh part to be weighed.
 proof fn starter_leaves_enough(
   dough: Int,
   part: Int,
@@ -163,11 +150,6 @@ proof fn starter_leaves_enough(
   require starter * parts <= dough * held_parts
   claim (held_parts * dough * part - parts * starter * held) / (parts * held_parts)
     >= dough * (part - held) / parts
-
-  least = dough * (part - held) / parts
-  prove least * parts <= dough * (part - held)
-  prove parts * starter * held <= held_parts * dough * held
-  prove least * (parts * held_parts) <= held_parts * dough * part - parts * starter * held
 }
 
 // Rounding a fresh weight down to whole steps leaves its ingredient within one step.

@@ -54,12 +54,6 @@ pub fn Plan.card(self, number: BatchNumber) -> Card {
       steps_dosed(doses, code, scale) == steps_planned(lines[..at], code, scale, number, @batches)
     }
 
-    invariant every dose in doses {
-      any planned in lines { planned.has_load(dose) }
-    }
-
-    invariant doses.size == lines[..at].sum(planned => planned.loads_in(number, @batches))
-
     doses.append(line.doses(number, @batches))
   }
 
@@ -87,6 +81,7 @@ pub fn make(plant: Plant, order: Order) -> Plan {
   if count > max_doses { fail Problem.too_many_ingredients(count) }
 
   for batches in order.dough_kg.units.ceil_div(plant.bowl_kg.units)..=max_batches {
+    // Every count is tried in turn, since the best scales change with it.
     invariant needs_at_least(plant, order, batches)
 
     plan = in_batches(plant, order, batches)
@@ -132,6 +127,11 @@ fn in_batches(plant: Plant, order: Order, batches: BatchNumber) -> Plan {
   starter = order.starter.map(it => weigh(plant, it.code, it.name, order.starter_weight(), batches))
   var fresh = List<Line>()
   for item in order.ingredients { fresh.push(fresh_line(plant, order, item, starter, batches)) }
+
+  // Said apart from the ingredients' totals, this keeps the proof of `meets` short.
+  prove if starter is some(line) {
+    order.is_starter_on_target(milligrams(line), line.scale.step_g.units)
+  }
 
   Plan { product: order.product, batches, starter, fresh }
 }

@@ -189,7 +189,5 @@ proof fn Plan.first_is_largest(self, number: Int) {
 
   prove every line in @all_lines() {
     line.loads_in(number, @batches) <= line.loads_in(1, @batches)
-  } by {
-    line.scale.more_takes_more_loads(line.steps_in(number, @batches), line.steps_in(1, @batches))
   }
 }

@@ -121,14 +121,3 @@ pub fn Plant.scale_for(self, weight: Milligrams, batches: BatchNumber) -> Scale 
 
   best else @hand()
 }
-
-pub proof fn Scale.more_takes_more_loads(self, less: Int, more: Int) {
-  require 0 <= less <= more
-  claim @fewest_loads(less) <= @fewest_loads(more)
-}
-
-pub proof fn Plant.numbers_differ(self) {
-  claim every a in 0..@scales.size {
-    every b in 0..a { @scales[a].number != @scales[b].number }
-  }
-}

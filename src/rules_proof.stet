@@ -79,8 +79,6 @@ proof fn sum_of_one(lines: [Line], at: Int, f: fn(Line) -> Int) {
   require 0 <= at < lines.size
     and every other in 0..lines.size { other == at or f(lines[other]) == 0 }
   claim lines.sum(f) == f(lines[at])
-
-  sum_differs_at(lines, at, f, _ => 0)
 }
 
 proof fn weighs_line(plant: Plant, line: Line, doses: [Dose], weighings: [Weighing]) {
@@ -127,18 +125,6 @@ proof fn shares_add_to_batch(plan: Plan, number: Int, view: View) {
   claim view.weighings.sum(weighing => weighing.milligrams) == plan.batch_weight(number)
 
   lines = plan.all_lines()
-  prove every weighing in view.weighings {
-    weighing.milligrams
-      == lines.sum(line => if weighing.ingredient == line.code { weighing.milligrams } else { 0 })
-  } by {
-    if lines.find_where(line => line.code == weighing.ingredient) is some(at) {
-      sum_of_one(lines, at, line => if weighing.ingredient == line.code {
-        weighing.milligrams
-      } else {
-        0
-      })
-    }
-  }
 
   sum_by_rows_or_columns(
     view.weighings,
@@ -176,12 +162,8 @@ proof fn totals_are_on_target(plant: Plant, order: Order, plan: Plan, views: [Vi
 
   starter = planning.milligrams(plan.starter)
   starter_code = order.starter?.code else 0
-  if plan.starter is some(line) {
-    prove plan.all_lines()[0] == line
-    prove is_weighed_on(plant, views, starter_code, line.scale)
-  }
+  if plan.starter is some(line) { prove is_weighed_on(plant, views, starter_code, line.scale) }
 
-  prove order.starter is none or total(views, starter_code) == starter
   prove every at, item in order.ingredients {
     line = plan.fresh[at]
     is_weighed_on(
