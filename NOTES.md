@@ -13,11 +13,13 @@
 ## Rules that must always hold
 1. No batch is more than the bowl holds.
 2. The flour and water in the starter count exactly once.
-3. Over the whole order, I get each ingredient to within one scale step of what I asked for.
+3. Over the whole order, I get each ingredient, and the starter itself, to within one scale step of
+   what I asked for.
 4. An ingredient is added by hand if it's too light for every scale, and only then.
 5. No scale is asked for less or more than it can weigh, and no card has more steps than a mixer
    reads.
 6. No card is saved unless the old reader sees the planned batch on it, just as on the old writer's.
+   The file has each of the order's cards once, in order.
 
 ## Other rules
 - Totals are rounded down, so an order never makes more dough than was asked for.
@@ -32,8 +34,8 @@
 - A weight that's too much for one load is split into equal loads. Each load takes one of the card's
   dosing steps, and so does a hand addition.
 - The starter is dosed first, and then the ingredients as the order lists them.
-- An order is refused if it has over 12 things to dose, needs over 65,535 batches, or has a dose of
-  less than one hand step.
+- An order is refused if it has over 12 things to dose, needs over 65,535 batches, or has a dose
+  that's too light for every scale and less than one hand step.
 - A scale's least and most are whole steps. Its most is at least twice its least, and at most 65,535
   steps.
 - Weights are exact to the milligram and at most 1,000 tonnes, a step is at most 10 kg, and a

@@ -32,21 +32,38 @@ part of `percent`. So with 20% of a starter that's half water, flour and water e
 `"in_starter": 10`.
 
 ## What's proved
-For every order that's accepted:
-- No planned batch weighs more than the bowl holds.
+**Of any cards that are saved** ([src/rules.stet](src/rules.stet)), for the plant and the order that
+were read:
+- No batch weighs more than the bowl holds.
 - Each ingredient's order total, counting what's weighed fresh and what's in the dosed starter once
-  each, is its target or less than one scale step under it. For an ingredient that's all in the
-  starter, that's a step of the starter's scale.
+  each, is its target or less than one scale step under it. So is the starter's own total. For an
+  ingredient that's all in the starter, that's a step of the starter's scale. Nothing else is dosed.
 - An ingredient is added by hand exactly when its average weight in a batch is below every scale's
   least. Each load is within its scale's range.
-- The batches' shares add up to the order's total, and before a card is packed, its doses add up to
-  its batch's share of each ingredient.
-- Nothing is saved but a deck that the comparison returned.
+- The file is the order's cards, each once and in order, with nothing else. Each is laid out as
+  legacy/card.h says, and is the very card that was compared.
+- The C code is given the plant's resolutions.
 
-**Checked on every run:** the old reader sees the intended doses on both writers' cards, and a card
-has at most 12 of them. Nothing is proved about the C code, which runs in a sandbox, or about how
-the new writer packs the bytes.
+**Of the plan:**
+- Each ingredient is on the scale that needs the fewest loads, and then the finest, of those that
+  it's heavy enough for.
+- With those scales and even batches, no fewer batches would fit the bowl and a card, counting up
+  from the order's weight divided by the bowl's. Other scales or uneven batches aren't considered.
+- An order is refused only if it has over 12 things to dose, if no count up to 65,535 fits, or if in
+  as many batches as it needs at least, the recipe has a dose that's too light for every scale and
+  for the hand.
 
-**Only tested:** that a possible order is accepted, in the fewest batches and on the best scales;
-reading the files; putting the compared cards together in the deck; the resolutions that the C code
-is given; and the sheet. Generated plants and orders also try the proved rules on the old reader's view.
+The proofs start from the plant and the order once they've been decoded, and end at the bytes that
+are handed over to be saved. They don't rule out a panic, and nothing is proved about the C code,
+which runs in a sandbox.
+
+**Checked on every run:** the old reader accepts both writers' cards, checksums included, and sees
+the planned doses on them. It's proved that no saved card skips that check. A card's limits, of 12
+doses and 65,535 steps in each, are also checked as it's made.
+
+**Only tested:** reading the files; that the cards do get saved, whole or not at all; the sheet, the
+messages and the exit codes; the C code; the checksum; which of two equally good scales is chosen;
+the order of a card's doses, and that an ingredient's loads are equal; and that the largest orders
+don't panic. Generated plants and orders try the rules on the cards' bytes through the old reader,
+and compare them with a [plain model's](src/model.tests). They include blends of flour, cards whose
+dosing steps run out, and exact numbers of bowls.
