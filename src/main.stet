@@ -64,6 +64,11 @@ fn save(out: cli.File, cards: [u8], options: Options) {
       }
     }
 
+    // The sheet would run on after the cards, or be lost with the file that they replace.
+    if io.is_same_file(out.path(), "/dev/stdout") and not io.is_same_file(out.path(), "/dev/null") {
+      fail Failure { trouble: :bad_input, message: "--out can't be where the sheet is printed" }
+    }
+
     io.save(out.path(), cards)
   } catch io.Error(e) {
     fail Failure { trouble: :lost_output, message: "can't save the cards: {e.unquoted()}" }
