@@ -2,6 +2,8 @@ import ./deck as decks
 import ./order { Ingredient }
 import ./plan as planning
 import ./samples { order_sheet, sample_order, sample_plant }
+import ./sketches { OrderSketch, PlantSketch, starter_code }
+import ./weights { Grams, Kilograms }
 
 fn sheet_for(order: Order) -> Text {
   plan = planning.make(sample_plant(), order)
@@ -38,4 +40,83 @@ test "a sheet with no starter, and two loads of flour in its one batch" {
     The old reader sees the same on both writers' cards.
 
     """
+}
+
+// The milligrams in a weight as the sheet prints it.
+fn read_weight(printed: Str) -> Int {
+  if printed == "-" { return 0 }
+  match printed.words().list() {
+    [number, "g"] => Grams.read(number)?.units else panic("not grams")
+    [number, "kg"] => Kilograms.read(number)?.units else panic("not kilograms")
+    else => panic("not a weight")
+  }
+}
+
+fn cells(row: Str) -> List<Str> {
+  row.split_text("  ").map(cell => cell.trim()).filter(cell => not cell.is_empty())
+}
+
+// Reads a sketched order's doses, whose names say which ingredient and scale they are.
+fn read_dose(row: Str) -> Weighing {
+  [name, scale, weight] = cells(row) else panic("not a dose")
+  code = if name == "starter" { starter_code } else { name.to_int() else panic("not a code") }
+  number = if scale == "by hand" {
+    0
+  } else {
+    scale.trim_prefix("scale ").to_int() else panic("not a scale")
+  }
+
+  Weighing { ingredient: u16(code), scale: u8(number), milligrams: read_weight(weight) }
+}
+
+// The doses that these sections give each batch, from the first to the last.
+fn read_batches(sections: [Str]) -> List<List<Weighing>> {
+  var batches = List<List<Weighing>>()
+  for section in sections {
+    rows = section.lines()
+    weighings = rows[1..].map(read_dose)
+    (title, some(weight)) = rows[0].cut_text(": ") else panic("not a heading")
+    expect read_weight(weight.trim_suffix(" each")) == weighings.sum(it => it.milligrams)
+
+    numbers = title.words().filter_map(word => word.to_int())
+    expect numbers[0] == batches.size + 1
+    batches.grow_to(numbers[numbers.size - 1], weighings)
+  }
+
+  batches
+}
+
+// A weight in the table of totals is rounded down to the milligram, and from 1 kg to the gram.
+fn expect_total(printed: Str, exact: i128) {
+  expect (exact - read_weight(printed)).abs() <= if exact < 1_000_000 { 0 } else { 500 }
+}
+
+test "a baker reads the cards' doses and totals on the sheet" (
+  plant_sketch: PlantSketch,
+  order_sketch: OrderSketch,
+) {
+  plant = plant_sketch.build()
+  order = order_sketch.build()
+  plan = planning.make(plant, order) catch :too_light(_, _) { return }
+  deck = decks.write(plant, plan)
+  sheet = text(order, plan, deck)
+  sections = sheet.split_text("\n\n")
+  expect read_batches(sections[1..sections.size - 2]) == deck.views.map(view => view.weighings)
+
+  dosed = deck.views.flat_map(view => view.weighings)
+  starter = i128(dosed.filter(it => it.ingredient == starter_code).sum(it => it.milligrams))
+  percent_sum = order.ingredients.sum(item => item.percent.units)
+  starter_sum = order.ingredients.sum(item => item.in_starter.units)
+  rows = sections[sections.size - 2].lines()[1..]
+  expect rows.size == order.ingredients.size
+  for at, item in order.ingredients {
+    [name, fresh, in_starter, total, target] = cells(rows[at]) else panic("not a row of totals")
+    weighed = dosed.filter(it => it.ingredient == item.code).sum(it => it.milligrams)
+    brought = starter * item.in_starter.units / max(starter_sum, 1)
+    expect name == item.name
+    expect_total(fresh, weighed)
+    expect_total(in_starter, brought)
+    expect_total(total, weighed + brought)
+    expect_total(target, i128(order.dough_kg.units) * item.percent.units / percent_sum)
+  }
 }

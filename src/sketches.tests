@@ -55,9 +55,10 @@ pub fn PlantSketch.build(self) -> Plant {
     // Each scale takes about 5 kg or more, so that an order has few enough batches to check
     // quickly.
     most = min(2 * least + 5_000_000 / step + sketch.spare, 65_535)
+    number = (@numbering + 7 * at) % 15 + 1
     scales.push(Scale {
-      number: (@numbering + 7 * at) % 15 + 1,
-      name: "scale",
+      number,
+      name: "scale {number}",
       step_g: Grams.units(step),
       min_kg: Kilograms.units(least * step),
       max_kg: Kilograms.units(most * step),
