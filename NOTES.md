@@ -6,9 +6,25 @@
 - **Are "limited dosing steps" the lines on a card, or the count in each line?** Both are limited:
   a card has 12 dosing steps, and each counts up to 65,535 scale steps.
 - **May any ingredient go on any scale?** SPEC.md speaks only of weight, so weight alone decides.
-  A plant whose water can only go through one meter would need another rule.
+  That puts the example's water on the silo. A plant whose water can only go through one meter
+  would need another rule.
 - **What if an ingredient is too light even to weigh by hand?** The order is refused, since the
-  alternative is a batch without it.
+  alternative is a batch without it. So the example can't be made at 4 kg. A top-up of what's nearly
+  all in the starter is refused too, though leaving it out would be within a step of its target.
+- **Should an order for a whole number of bowls take that many batches?** It often takes one more,
+  since the first batches get every ingredient's leftover steps. The example takes three at 320 kg,
+  and two at 319.9 kg. The alternative is to spread those steps over different batches.
+- **Is one step close enough when the step is coarse?** Totals are rounded down, on the scale that
+  needs the fewest loads. So 1.9 kg of salt can become 1 kg on a scale with 1 kg steps, with no
+  warning, though a finer scale could weigh it in two loads. The alternatives are the finest scale
+  that fits the card, and rounding to the nearest step.
+- **Is there a least batch that a mixer can mix?** None is set, so batches shrink until they fit a
+  card. With only the silo and a hand step of 0.001 g, the example becomes 772 batches of 583 g, all
+  by hand. The alternative is a least weight in the plant's file.
+- **Do orders need thousands of ingredients?** Up to 4,095 are allowed. With nearly all of them in
+  the starter, a contrived plant can take half a minute to plan. The alternative is a lower limit.
+- **Should a blank or repeated name be refused?** Only codes have to differ, and the sheet shows only
+  names, so two hand additions can look alike. The alternative is to refuse them, or print codes.
 
 ## Rules that must always hold
 1. No batch is more than the bowl holds.
@@ -32,7 +48,7 @@
 - An ingredient has one scale for the whole order. Of those that it's heavy enough for, that's the
   one that needs the fewest loads, then the finest, then the first listed.
 - A weight that's too much for one load is split into equal loads. Each load takes one of the card's
-  dosing steps, and so does a hand addition.
+  dosing steps. So does a hand addition, whose loads are at most 65,535 hand steps.
 - The starter is dosed first, and then the ingredients as the order lists them.
 - An order is refused if it has over 12 things to dose, needs over 65,535 batches, or has a dose
   that's too light for every scale and less than one hand step.
