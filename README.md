@@ -40,8 +40,8 @@ were read:
   ingredient that's all in the starter, that's a step of the starter's scale. Nothing else is dosed.
 - An ingredient is added by hand exactly when its average weight in a batch is below every scale's
   least. Each load is within its scale's range.
-- The file is the order's cards, each once and in order, with nothing else. Each is laid out as
-  legacy/card.h says, and is the very card that was compared.
+- The bytes that are handed over to be saved are the order's cards, each once and in order, with
+  nothing else. Each is laid out as legacy/card.h says, and is the very card that was compared.
 - The C code is given the plant's resolutions.
 
 **Of the plan:**
@@ -61,9 +61,10 @@ which runs in a sandbox.
 the planned doses on them. It's proved that no saved card skips that check. A card's limits, of 12
 doses and 65,535 steps in each, are also checked as it's made.
 
-**Only tested:** reading the files; that the cards do get saved, whole or not at all; the sheet, the
-messages and the exit codes; the C code; the checksum; which of two equally good scales is chosen;
-the order of a card's doses, and that an ingredient's loads are equal; and that the largest orders
-don't panic. Generated plants and orders try the rules on the cards' bytes through the old reader,
-and compare them with a [plain model's](src/model.tests). They include blends of flour, cards whose
-dosing steps run out, and exact numbers of bowls.
+**Only tested:** reading the files; that the cards do get saved, whole or not at all, and never in
+the same file as the sheet; the sheet, the messages and the exit codes; the C code; the checksum;
+which of two equally good scales is chosen; the order of a card's doses, and that an ingredient's
+loads are equal; and that the largest orders don't panic. Generated plants and orders try the rules
+on the cards' bytes through the old reader, and compare them with a [plain model's](src/model.tests).
+They include blends of flour, cards whose dosing steps run out, and exact numbers of bowls. Their
+sheets are read back, and compared with the cards.
