@@ -2,7 +2,7 @@
 // the real one. It tries every scale and every batch, and works in milligrams.
 import ./old_cards { View, Weighing }
 import ./order { Order }
-import ./plant { Plant }
+import ./plant { Plant, Scale }
 
 pub type Refusal = too_many_things | too_light(name: Text) | too_many_batches
 
@@ -21,10 +21,28 @@ fn Portion.loads(self, batches: Int, at: Int) -> List<Int> {
   List.filled_by(count, load => dealt(share, @step, count, load))
 }
 
-fn portion(plant: Plant, code: Int, name: Str, weight: Int, batches: Int) -> Portion {
+// `inside` has the codes of what a starter is made of.
+fn is_allowed(scale: Scale, code: Int, inside: [Int]) -> Bool {
+  if scale.barred is some(codes) {
+    for listed in codes.value {
+      if listed == code or inside.has(listed) { return false }
+    }
+  }
+
+  if scale.only is some(codes) { codes.value.any(listed => listed == code) } else { true }
+}
+
+fn portion(
+  plant: Plant,
+  code: Int,
+  inside: [Int],
+  name: Str,
+  weight: Int,
+  batches: Int,
+) -> Portion {
   var best: Portion? = none
   for scale in plant.scales {
-    if weight / batches < scale.min_kg.units { continue }
+    if not is_allowed(scale, code, inside) or weight / batches < scale.min_kg.units { continue }
     step = scale.step_g.units
     most = scale.max_kg.units
     tried = Portion { code, scale: scale.number, step, most, weight: weight - weight % step }
@@ -49,7 +67,10 @@ fn portions(plant: Plant, order: Order, batches: Int) -> List<Portion> {
 
   var found = List<Portion>()
   if order.starter is some(starter) {
-    found.push(portion(plant, starter.code, starter.name, Int(dough * fermented / whole), batches))
+    inside = order.ingredients.filter(item => item.in_starter > 0).map(item => Int(item.code))
+    found.push(
+      portion(plant, starter.code, inside, starter.name, Int(dough * fermented / whole), batches)
+    )
   }
 
   dosed_starter = i128(found.sum(starter => starter.weight))
@@ -61,7 +82,7 @@ fn portions(plant: Plant, order: Order, batches: Int) -> List<Portion> {
       (wanted * fermented - dosed_starter * item.in_starter.units * whole) / (whole * fermented)
     }
 
-    found.push(portion(plant, item.code, item.name, Int(weight), batches))
+    found.push(portion(plant, item.code, [], item.name, Int(weight), batches))
   }
 
   found

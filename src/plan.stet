@@ -15,6 +15,10 @@ pub data Line { code: IngredientCode, name: Text, scale: Scale, steps: Size }
 // and the starter's scale.
 pub data Plan { product: Product, batches: BatchNumber, starter: Line?, fresh: List<Line> }
 
+// The scales that may take the starter, and each ingredient of the order. They're the same for any
+// number of batches, so they're only looked up once.
+data Allowed { starter: List<Scale>, fresh: List<List<Scale>> }
+
 pub type Problem =
   | too_light(name: Text, batches: BatchNumber)
   | too_many_ingredients(count: Int)
@@ -80,11 +84,12 @@ pub fn make(plant: Plant, order: Order) -> Plan {
   count = fresh_count + if order.starter is none { 0 } else { 1 }
   if count > max_doses { fail Problem.too_many_ingredients(count) }
 
+  allowed = allowed_for(plant, order)
   for batches in order.dough_kg.units.ceil_div(plant.bowl_kg.units)..=max_batches {
     // Every count is tried in turn, since the best scales change with it.
     invariant needs_at_least(plant, order, batches)
 
-    plan = in_batches(plant, order, batches)
+    plan = in_batches(plant, order, allowed, batches)
     if plan.fits(plant) { return plan }
   }
 
@@ -108,7 +113,21 @@ fn Plan.fits(self, plant: Plant) -> Bool {
   weight <= plant.bowl_kg.units and dose_count <= max_doses
 }
 
-fn in_batches(plant: Plant, order: Order, batches: BatchNumber) -> Plan {
+fn allowed_for(plant: Plant, order: Order) -> Allowed {
+  claim result.is_for(plant, order)
+
+  Allowed {
+    starter: if order.starter is some(starter) {
+      plant.scales_for(order, starter.code)
+    } else {
+      []
+    },
+    fresh: order.ingredients.map(item => plant.scales_for(order, item.code)),
+  }
+}
+
+fn in_batches(plant: Plant, order: Order, allowed: Allowed, batches: BatchNumber) -> Plan {
+  proved require allowed.is_for(plant, order)
   claim if fails problem {
     problem is :too_light(name, count)
       and count == batches
@@ -121,12 +140,16 @@ fn in_batches(plant: Plant, order: Order, batches: BatchNumber) -> Plan {
 
   claim if succeeds { result.meets(order) }
   claim if succeeds {
-    every line in result.all_lines() { line.is_well_placed(plant, result.batches) }
+    every line in result.all_lines() { line.is_well_placed(plant, order, result.batches) }
   }
 
-  starter = order.starter.map(it => weigh(plant, it.code, it.name, order.starter_weight(), batches))
+  starter = order.starter.map(
+    it => weigh(plant, allowed.starter, it.code, it.name, order.starter_weight(), batches)
+  )
   var fresh = List<Line>()
-  for item in order.ingredients { fresh.push(fresh_line(plant, order, item, starter, batches)) }
+  for at, item in order.ingredients {
+    fresh.push(fresh_line(plant, order, item, allowed.fresh[at], starter, batches))
+  }
 
   // Said apart from the ingredients' totals, this keeps the proof of `meets` short.
   prove if starter is some(line) {
@@ -140,10 +163,12 @@ fn fresh_line(
   plant: Plant,
   order: Order,
   item: Ingredient,
+  allowed: [Scale],
   starter: Line?,
   batches: BatchNumber,
 ) -> Line {
   proved require order.ingredients.has(item)
+  proved require allowed == plant.allowed_scales(order, item.code)
   proved require starter?.code == order.starter?.code
   proved require if starter is some(line) { line.is_rounded_from(order.starter_needed()) }
   claim if fails problem {
@@ -154,7 +179,7 @@ fn fresh_line(
 
   claim if succeeds { result.tops_up(plant, order, item, starter, batches) }
   claim if succeeds { result.meets(order, item, starter) }
-  claim if succeeds { result.is_well_placed(plant, batches) }
+  claim if succeeds { result.is_well_placed(plant, order, batches) }
 
   if starter is some(carrier) and item.is_all_in_starter() {
     proof order.rounds_starter(item, milligrams(starter), carrier.scale.step_g.units)
@@ -163,7 +188,7 @@ fn fresh_line(
 
   starter_weight = starter?.weight() else 0
   weight = order.fresh_weight(item, starter_weight)
-  line = weigh(plant, item.code, item.name, weight, batches)
+  line = weigh(plant, allowed, item.code, item.name, weight, batches)
   proof order.rounds_fresh(item, weight, milligrams(line), starter_weight, line.scale.step_g.units)
   line
 }
@@ -171,23 +196,25 @@ fn fresh_line(
 // This rounds down, so the starter never brings more of an ingredient than the recipe has.
 fn weigh(
   plant: Plant,
+  allowed: [Scale],
   code: IngredientCode,
   name: Str,
   weight: Milligrams,
   batches: BatchNumber,
 ) -> Line {
-  claim fails == is_unweighable(plant, weight, batches)
+  proved require every scale in allowed { plant.scales.has(scale) }
+  claim fails == is_unweighable(plant, allowed, weight, batches)
   claim if fails problem {
     problem is :too_light(what, count) and what == name and count == batches
   }
 
   claim if succeeds {
-    result.code == code and result.weighs(plant, weight, batches)
+    result.code == code and result.weighs(plant, allowed, weight, batches)
   }
 
-  claim if succeeds { result.is_well_placed(plant, batches) }
+  claim if succeeds { result.is_placed_among(plant, allowed, batches) }
 
-  scale = plant.scale_for(weight, batches)
+  scale = plant.scale_for(allowed, weight, batches)
   if not scale.can_weigh(weight, batches) { fail Problem.too_light(name, batches) }
   proof stays_heavy_enough(weight, scale.min_kg.units, scale.step_g.units, batches)
   Line { code, name, scale, steps: weight / scale.step() }

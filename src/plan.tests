@@ -1,5 +1,5 @@
 import ./order { Ingredient, Percent, Starter }
-import ./samples { sample_order, sample_plant }
+import ./samples { codes, sample_order, sample_plant }
 import ./weights { Kilograms, Load }
 
 fn plain_order(dough_kg: Load, extras: [Percent]) -> Order {
@@ -37,7 +37,8 @@ test "a bowl can be filled exactly, and no further" {
 test "a batch is added if a leftover step would overfill the bowl" {
   // In two batches, the first would have 157.6 kg of flour and 2.442 kg of salt.
   order = plain_order(320, [1.55])
-  expect doses(in_batches(sample_plant(), order, 2), 1) == [(1, 1, 788), (1, 1, 788), (2, 3, 2442)]
+  in_two = in_batches(sample_plant(), order, allowed_for(sample_plant(), order), 2)
+  expect doses(in_two, 1) == [(1, 1, 788), (1, 1, 788), (2, 3, 2442)]
   expect make(sample_plant(), order).batches == 3
 }
 
@@ -77,4 +78,22 @@ test "what's too heavy for one load takes several dosing steps, side by side" {
   plant = Plant { ..sample_plant(), bowl_kg: 400, scales: [silo] }
   expect doses(make(plant, plain_order(320.2, [100])), 1)
     == [(1, 1, 534), (1, 1, 534), (1, 1, 533), (2, 1, 534), (2, 1, 534), (2, 1, 533)]
+}
+
+test "what no scale may take is added by hand, in loads, even if it's the starter" {
+  var plant = sample_plant()
+  for edit scale in plant.scales { scale.barred = codes([2]) }
+
+  // The starter has the rye. A load by hand is at most 6.5535 kg.
+  expect doses(make(plant, sample_order()), 1).filter(dose => dose.0 == 90)
+    == [(90, 0, 58_865), (90, 0, 58_865), (90, 0, 58_865), (90, 0, 58_865)]
+}
+
+test "a dose under one hand step is refused if the scale that could weigh it may not" {
+  var plant = Plant { ..sample_plant(), hand_step_g: 100 }
+  order = plain_order(10, [0.9])
+  expect doses(make(plant, order), 1) == [(1, 2, 495), (2, 3, 89)]
+
+  plant.scales[2].barred = codes([2])
+  expect make(plant, order) fails :too_light("extra", 1)
 }

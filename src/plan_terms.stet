@@ -99,46 +99,68 @@ spec fn bowls_needed(plant: Plant, order: Order) -> Int {
   (order.dough_kg.units + plant.bowl_kg.units - 1) / plant.bowl_kg.units
 }
 
+spec fn Allowed.is_for(self, plant: Plant, order: Order) -> Bool {
+  (order.starter is not some(starter) or @starter == plant.allowed_scales(order, starter.code))
+    and @fresh.size == order.ingredients.size
+    and every at, item in order.ingredients { @fresh[at] == plant.allowed_scales(order, item.code) }
+}
+
 // Whether any fewer batches would overfill the bowl or a card.
 spec fn needs_at_least(plant: Plant, order: Order, batches: Int) -> Bool {
   every fewer in bowls_needed(plant, order)..min(batches, 65_536) {
-    in_batches(plant, order, fewer) returns plan
+    allowed_for(plant, order) returns _
+      and in_batches(plant, order, allowed_for(plant, order), fewer) returns plan
       and not (plan.never_overfills(plant) and plan.fits_on_cards())
   }
 }
 
-// Whether each batch's part of a weight is too light for every scale, and less than a hand step.
-spec fn is_unweighable(plant: Plant, weight: Int, batches: Int) -> Bool {
+// Whether each batch's part of a weight is too light for every allowed scale, and less than a hand
+// step.
+spec fn is_unweighable(plant: Plant, allowed: [Scale], weight: Int, batches: Int) -> Bool {
   weight < plant.hand_step_g.units * batches
-    and every scale in plant.scales { weight < scale.min_kg.units * batches }
+    and every scale in allowed { weight < scale.min_kg.units * batches }
 }
 
 // Whether the recipe has too little to weigh of the starter or the fresh ingredient of this name.
 spec fn has_trace(plant: Plant, order: Order, name: Str, batches: Int) -> Bool {
   (order.starter is some(starter)
       and starter.name == name
-      and is_unweighable(plant, order.starter_needed(), batches))
+      and is_unweighable(
+        plant,
+        plant.allowed_scales(order, starter.code),
+        order.starter_needed(),
+        batches,
+      ))
     or any item in order.ingredients {
       item.name == name
         and item.in_starter < item.percent
-        and is_unweighable(plant, order.fresh_in_recipe(item), batches)
+        and is_unweighable(
+          plant,
+          plant.allowed_scales(order, item.code),
+          order.fresh_in_recipe(item),
+          batches,
+        )
     }
 }
 
-// Whether it's on one of the plant's scales, or else by hand and too light for all of them.
-spec fn Line.is_well_placed(self, plant: Plant, batches: Int) -> Bool {
-  is_too_light = every scale in plant.scales { milligrams(self) < scale.min_kg.units * batches }
+spec fn Line.is_well_placed(self, plant: Plant, order: Order, batches: Int) -> Bool {
+  @is_placed_among(plant, plant.allowed_scales(order, @code), batches)
+}
+
+// Whether it's on one of the allowed scales, or else by hand and too light for all of them.
+spec fn Line.is_placed_among(self, plant: Plant, allowed: [Scale], batches: Int) -> Bool {
+  is_too_light = every scale in allowed { milligrams(self) < scale.min_kg.units * batches }
   @steps == 0
     or if is_too_light {
       @scale.number == 0 and @scale.step_g == plant.hand_step_g
     } else {
-      plant.scales.has(@scale)
+      allowed.has(@scale)
     }
 }
 
 // Whether it's this weight in whole steps of the best scale, with enough for a load in every batch.
-spec fn Line.weighs(self, plant: Plant, weight: Int, batches: Int) -> Bool {
-  plant.is_best_scale(@scale, weight, batches)
+spec fn Line.weighs(self, plant: Plant, allowed: [Scale], weight: Int, batches: Int) -> Bool {
+  plant.is_best_scale(allowed, @scale, weight, batches)
     and @is_rounded_from(weight)
     and milligrams(self) >= @scale.min_kg.units * batches
 }
@@ -155,12 +177,23 @@ spec fn Line.tops_up(
   if item.in_starter == item.percent {
     @steps == 0
   } else {
-    @weighs(plant, order.fresh_needed(item, milligrams(starter)), batches)
+    @weighs(
+      plant,
+      plant.allowed_scales(order, item.code),
+      order.fresh_needed(item, milligrams(starter)),
+      batches,
+    )
   }
 }
 
 spec fn Plan.is_on_best_scales(self, plant: Plant, order: Order) -> Bool {
-  (@starter is not some(line) or line.weighs(plant, order.starter_needed(), @batches))
+  (@starter is not some(line)
+      or line.weighs(
+        plant,
+        plant.allowed_scales(order, line.code),
+        order.starter_needed(),
+        @batches,
+      ))
     and @fresh.size == order.ingredients.size
     and every at in 0..@fresh.size {
       @fresh[at].tops_up(plant, order, order.ingredients[at], @starter, @batches)
@@ -173,7 +206,7 @@ pub spec fn Plan.is_made_for(self, plant: Plant, order: Order) -> Bool {
     and @is_on_best_scales(plant, order)
     and @never_overfills(plant)
     and @fits_on_cards()
-    and every line in @all_lines() { line.is_well_placed(plant, @batches) }
+    and every line in @all_lines() { line.is_well_placed(plant, order, @batches) }
 }
 
 // Rounding down can't take a weight below a scale's least, which is a whole number of steps.

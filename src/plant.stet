@@ -1,6 +1,7 @@
 // The mixer's bowl and scales, and which scale an ingredient goes on.
 import json { Json }
-import ./card { BatchNumber, DoseSteps, ScaleNumber, max_dose_steps }
+import ./card { BatchNumber, DoseSteps, IngredientCode, ScaleNumber, max_dose_steps }
+import ./order { Order }
 import ./shares
 import ./weights { Grams, Kilograms, Load, Milligrams }
 
@@ -8,13 +9,28 @@ const hand_number = 0
 
 pub type Step = Grams where 0 < it <= 10_000, "must be above 0, and at most 10000"
 
+// A list can have thousands of codes, and every line of every plan that's tried has a copy of its
+// scale, so the copies share their lists.
+pub type Codes = Frozen<List<IngredientCode>>
+
 // Since the most that a scale weighs is twice the least or more, any weight from its least upward
 // can be divided into loads that it takes.
-pub data Scale { number: ScaleNumber, name: Text, step_g: Step, min_kg: Load, max_kg: Load }
+pub data Scale {
+  number: ScaleNumber,
+  name: Text,
+  step_g: Step,
+  min_kg: Load,
+  max_kg: Load,
+  only: Codes? = none,
+  barred: Codes? = none,  // The file calls it `never`, which is a reserved word.
+}
   where min_kg.units % step_g.units == 0, "min_kg must be a whole number of steps",
     max_kg.units % step_g.units == 0, "max_kg must be a whole number of steps",
     max_kg >= min_kg * 2, "max_kg must be at least twice min_kg",
-    max_kg.units <= step_g.units * max_dose_steps, "max_kg must be at most 65535 steps"
+    max_kg.units <= step_g.units * max_dose_steps, "max_kg must be at most 65535 steps",
+    not has_repeat(only, barred), "a code is given twice in this scale's lists"
+
+pub Scale is Json { barred as "never" }
 
 pub data Plant { bowl_kg: Load, hand_step_g: Step, scales: List<Scale> }
   where scales.all(scale => scale.number != hand_number), "scale 0 is kept for hand additions",
@@ -22,6 +38,51 @@ pub data Plant { bowl_kg: Load, hand_step_g: Step, scales: List<Scale> }
     "two scales have the same number"
 
 pub Plant is Json
+
+fn has_repeat(only: Codes?, barred: Codes?) -> Bool {
+  var seen = Set<Int>()
+  for list in [only, barred] {
+    for code in (list else continue).value {
+      if not seen.add(code) { return true }
+    }
+  }
+
+  false
+}
+
+pub spec fn Scale.bars(self, code: Int) -> Bool {
+  @barred is some(codes) and any listed in codes.value { listed == code }
+}
+
+// Whether the scale may take the starter or the ingredient that has this code in the order.
+pub spec fn Scale.may_take(self, order: Order, code: Int) -> Bool {
+  (@only is not some(codes) or any listed in codes.value { listed == code })
+    and not @bars(code)
+    and (order.starter is not some(starter)
+      or starter.code != code
+      or every item in order.ingredients { item.in_starter == 0 or not @bars(item.code) })
+}
+
+fn Scale.takes(self, order: Order, code: IngredientCode) -> Bool {
+  claim result == @may_take(order, code)
+
+  if @only is some(only) and not only.value.has(code) { return false }
+  barred = @barred else return true
+  if barred.value.has(code) { return false }
+  order.starter?.code != code
+    or order.ingredients.all(item => item.in_starter == 0 or not barred.value.has(item.code))
+}
+
+pub spec fn Plant.allowed_scales(self, order: Order, code: Int) -> [Scale] {
+  @scales.filter(scale => scale.may_take(order, code))
+}
+
+// The scales that may take the starter or the ingredient that has this code in the order.
+pub fn Plant.scales_for(self, order: Order, code: IngredientCode) -> List<Scale> {
+  claim result == @allowed_scales(order, code)
+
+  @scales.filter(scale => scale.takes(order, code))
+}
 
 pub fn Scale.is_hand(self) -> Bool { @number == hand_number }
 
@@ -97,25 +158,33 @@ spec fn Scale.is_better_than(self, other: Scale, weight: Int, batches: Int) -> B
   loads < other_loads or (loads == other_loads and @step_g.units < other.step_g.units)
 }
 
-// Whether a weight goes by hand if it's too light for every scale, and otherwise on a scale that
-// it's heavy enough for, when no other such scale is better.
-pub spec fn Plant.is_best_scale(self, chosen: Scale, weight: Int, batches: Int) -> Bool {
-  if every scale in @scales { weight < scale.min_kg.units * batches } {
+// Whether a weight goes by hand if it's too light for every allowed scale, and otherwise on one
+// that it's heavy enough for, when no other such scale is better.
+pub spec fn Plant.is_best_scale(
+  self,
+  allowed: [Scale],
+  chosen: Scale,
+  weight: Int,
+  batches: Int,
+) -> Bool {
+  if every scale in allowed { weight < scale.min_kg.units * batches } {
     @is_by_hand(chosen)
   } else {
-    @scales.has(chosen) and weight >= chosen.min_kg.units * batches and every other in @scales {
+    allowed.has(chosen) and weight >= chosen.min_kg.units * batches and every other in allowed {
       weight < other.min_kg.units * batches or not other.is_better_than(chosen, weight, batches)
     }
   }
 }
 
-// Chooses where to weigh an ingredient, given its weight in the whole order. Dosing steps are
-// scarce, so the scale that needs the fewest loads wins, and then the finest.
-pub fn Plant.scale_for(self, weight: Milligrams, batches: BatchNumber) -> Scale {
-  claim result.is_hand() == every scale in @scales { weight < scale.min_kg.units * batches }
-  claim @is_best_scale(result, weight, batches)
+// Chooses where to weigh an ingredient, given the scales that may take it and its weight in the
+// whole order. Dosing steps are scarce, so the scale that needs the fewest loads wins, and then the
+// finest.
+pub fn Plant.scale_for(self, allowed: [Scale], weight: Milligrams, batches: BatchNumber) -> Scale {
+  proved require every scale in allowed { @scales.has(scale) }
+  claim result.is_hand() == every scale in allowed { weight < scale.min_kg.units * batches }
+  claim @is_best_scale(allowed, result, weight, batches)
 
-  best = @scales
+  best = allowed
     .filter(scale => scale.can_weigh(weight, batches))
     .min_by(scale => { (scale.loads_per_batch(weight, batches), scale.step()) })
 

@@ -1,10 +1,21 @@
-import ./samples { edited, plant_json, sample_plant }
+import ./samples { codes, edited, plant_json, sample_order, sample_plant }
 
 const gram = 1000
 const kilogram = 1_000_000
 
+fn chosen_among(scales: List<Scale>, weight: Milligrams, batches: BatchNumber = 1) -> Scale {
+  Plant { ..sample_plant(), scales }.scale_for(scales, weight, batches)
+}
+
 fn chosen(weight: Milligrams, batches: BatchNumber = 1) -> Text {
-  sample_plant().scale_for(weight, batches).name
+  chosen_among(sample_plant().scales, weight, batches).name
+}
+
+// Which of the sample's white flour, rye, water, salt and starter the silo takes with these lists.
+fn taken(lists: Str) -> List<Int> {
+  plant = json.decode_strict<Plant>(edited(plant_json, `"silo"`, `"silo", ` + lists))
+  all: List<IngredientCode> = [1, 2, 10, 20, 90]
+  all.filter(code => plant.scales[0].takes(sample_order(), code)).map(code => Int(code))
 }
 
 fn refusal(from: Str, to: Str) -> Text {
@@ -27,8 +38,8 @@ test "what's too heavy for one load goes where it needs the fewest" {
 test "of two scales that are as good, the first listed is chosen" {
   micro = sample_plant().scales[2]
   twin = Scale { ..micro, number: 9, name: "twin", max_kg: 4 }
-  expect Plant { ..sample_plant(), scales: [micro, twin] }.scale_for(kilogram, 1).name == "micro"
-  expect Plant { ..sample_plant(), scales: [twin, micro] }.scale_for(kilogram, 1).name == "twin"
+  expect chosen_among([micro, twin], kilogram).name == "micro"
+  expect chosen_among([twin, micro], kilogram).name == "twin"
 }
 
 test "what's too light for every scale in each batch is added by hand" {
@@ -36,7 +47,7 @@ test "what's too light for every scale in each batch is added by hand" {
   expect chosen(50 * gram - 1) == "by hand"
   expect chosen(100 * gram, batches: 2) == "micro"
   expect chosen(100 * gram - 1, batches: 2) == "by hand"
-  expect Plant { ..sample_plant(), scales: [] }.scale_for(kilogram, 1).is_hand()
+  expect chosen_among([], kilogram).is_hand()
 }
 
 test "one step too many for a scale makes two equal loads" {
@@ -55,4 +66,33 @@ test "a plant that can't be used is refused" {
   expect refusal(`"max_kg": 40`, `"max_kg": 1.98`).contains("at least twice min_kg")
   expect refusal(`"max_kg": 3`, `"max_kg": 65.536`).contains("at most 65535 steps")
   expect refusal(`"max_kg": 3`, `"max_kg": 65.535`) == "accepted"
+}
+
+test "a scale takes nothing but what its only lists, and the starter by its own code" {
+  expect taken(`"only": [2, 1, 4095]`) == [1, 2]
+  expect taken(`"only": [1, 2, 10]`) == [1, 2, 10]
+  expect taken(`"only": [90]`) == [90]
+  expect taken(`"only": []`) == []
+}
+
+test "a scale takes nothing that its never lists, nor a starter that contains any of it" {
+  expect taken(`"never": []`) == [1, 2, 10, 20, 90]
+  expect taken(`"never": [20, 4095]`) == [1, 2, 10, 90]
+  expect taken(`"never": [90]`) == [1, 2, 10, 20]
+  expect taken(`"never": [2]`) == [1, 10, 20]
+  expect taken(`"never": [10]`) == [1, 2, 20]
+  expect taken(`"only": [1, 90], "never": [2]`) == [1]
+  expect taken(`"only": [1, 90], "never": [20]`) == [1, 90]
+}
+
+test "a code that's out of range, or given twice on one scale, is refused" {
+  for lists in [`"only": [0]`, `"only": [4096]`, `"never": [1, -1]`, `"never": [4096]`] {
+    expect refusal(`"silo"`, `"silo", ` + lists).contains("must be 1 to 4095")
+  }
+
+  for lists in [`"only": [1, 2, 1]`, `"never": [7, 7]`, `"only": [1, 2], "never": [3, 2]`] {
+    expect refusal(`"silo"`, `"silo", ` + lists).contains("a code is given twice")
+  }
+
+  expect refusal(`"silo"`, `"silo", "barred": [1]`).contains("isn't allowed here")
 }

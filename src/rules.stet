@@ -17,7 +17,9 @@ pub spec fn are_kept(plant: Plant, order: Order, views: [View]) -> Bool {
       and fits_bowl(plant, view)
       and fits_mixer(plant, view)
       and every weighing in view.weighings {
-        is_ordered(order, weighing) and is_by_hand_if_light(plant, views, weighing)
+        is_ordered(order, weighing)
+          and is_by_hand_if_light(plant, order, views, weighing)
+          and is_on_allowed_scale(plant, order, weighing)
       }
   }
 }
@@ -66,9 +68,10 @@ spec fn is_ordered(order: Order, weighing: Weighing) -> Bool {
 }
 
 // Rule 4.
-spec fn is_by_hand_if_light(plant: Plant, views: [View], weighing: Weighing) -> Bool {
+spec fn is_by_hand_if_light(plant: Plant, order: Order, views: [View], weighing: Weighing) -> Bool {
   (weighing.scale == 0) == every scale in plant.scales {
-    total(views, weighing.ingredient) < scale.min_kg.units * views.size
+    not scale.may_take(order, weighing.ingredient)
+      or total(views, weighing.ingredient) < scale.min_kg.units * views.size
   }
 }
 
@@ -83,6 +86,25 @@ spec fn is_in_range(plant: Plant, weighing: Weighing) -> Bool {
   any scale in plant.scales {
     scale.number == weighing.scale
       and scale.min_kg.units <= weighing.milligrams <= scale.max_kg.units
+  }
+}
+
+// Rule 7.
+spec fn is_on_allowed_scale(plant: Plant, order: Order, weighing: Weighing) -> Bool {
+  every scale in plant.scales {
+    scale.number != weighing.scale
+      or (scale.may_take(order, weighing.ingredient) and stays_clean(scale, order, weighing))
+  }
+}
+
+// The harm that rule 7 prevents, said without `may_take`: none of an ingredient touches a scale
+// that has to be free of it, whether it's fresh or inside something else.
+spec fn stays_clean(scale: Scale, order: Order, weighing: Weighing) -> Bool {
+  every item in order.ingredients {
+    is_fresh = weighing.ingredient == item.code
+    is_inside =
+      item.in_starter > 0 and not order.ingredients.any(it => it.code == weighing.ingredient)
+    scale.barred is not some(codes) or not codes.value.has(item.code) or not (is_fresh or is_inside)
   }
 }
 

@@ -35,15 +35,27 @@ fn step_of(plant: Plant, weighing: Weighing) -> Int {
   scale_of(plant, weighing)?.step_g.units else plant.hand_step_g.units
 }
 
-fn expect_batches_fit(plant: Plant, views: [View]) {
+fn is_welcome(scale: Scale, order: Order, code: Int) -> Bool {
+  touching = order.ingredients
+      .filter(item => code == starter_code and item.in_starter > 0)
+      .map(item => Int(item.code))
+    + [code]
+
+  (scale.only is not some(only) or only.value.any(listed => listed == code))
+    and (scale.barred is not some(barred) or barred.value.all(listed => not touching.has(listed)))
+}
+
+fn expect_batches_fit(plant: Plant, order: Order, views: [View]) {
   for view in views {
     expect total(view.weighings) <= plant.bowl_kg.units
     for weighing in view.weighings {
       if scale_of(plant, weighing) is some(scale) {
+        expect is_welcome(scale, order, weighing.ingredient)
         expect scale.min_kg.units <= weighing.milligrams <= scale.max_kg.units
       } else {
         whole_order = total(weighings_of(views, weighing.ingredient))
-        expect plant.scales.all(scale => whole_order < scale.min_kg.units * views.size)
+        welcoming = plant.scales.filter(scale => is_welcome(scale, order, weighing.ingredient))
+        expect welcoming.all(scale => whole_order < scale.min_kg.units * views.size)
       }
     }
   }
@@ -103,7 +115,7 @@ fn expect_rules_kept(plant: Plant, order: Order) {
 
   views = read_back(plant, deck.write(plant, planned).bytes)
   expect views == model.cards(plant, order)
-  expect_batches_fit(plant, views)
+  expect_batches_fit(plant, order, views)
   expect_totals_on_target(plant, order, views)
 }
 

@@ -20,7 +20,9 @@ pub proof fn follow_from_plan(plant: Plant, order: Order, plan: Plan, views: [Vi
   totals_are_on_target(plant, order, plan, views)
   prove every view in views {
     every weighing in view.weighings {
-      is_ordered(order, weighing) and is_by_hand_if_light(plant, views, weighing)
+      is_ordered(order, weighing)
+        and is_by_hand_if_light(plant, order, views, weighing)
+        and is_on_allowed_scale(plant, order, weighing)
     }
   } by {
     if plan.all_lines().first_where(line => is_load_of(line, weighing)) is some(line) {
@@ -187,5 +189,7 @@ proof fn load_is_in_place(
 ) {
   require plan.is_made_for(plant, order) and views.size == plan.batches
   require plan.all_lines().has(line) and is_delivered(line, views) and is_load_of(line, weighing)
-  claim is_ordered(order, weighing) and is_by_hand_if_light(plant, views, weighing)
+  claim is_ordered(order, weighing)
+    and is_by_hand_if_light(plant, order, views, weighing)
+    and is_on_allowed_scale(plant, order, weighing)
 }

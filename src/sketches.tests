@@ -1,6 +1,7 @@
 // Plants and orders for generated tests. Any sketch builds one that the command would read.
+import ./card { IngredientCode }
 import ./order { FourPlaces, Ingredient, Order, Starter }
-import ./plant { Plant, Scale }
+import ./plant { Codes, Plant, Scale }
 import ./weights { Grams, Kilograms }
 
 table Resolution | milligrams: Int {
@@ -20,7 +21,18 @@ table Magnitude | limit: Int {
 type Sixteenths = Int where 0 <= it <= 16
 pub type Fraction = Int where 1 <= it <= 1000
 
-data ScaleSketch { resolution: Resolution, least: u8, spare: u16 }
+// A code in a scale's list. The sketched orders number their ingredients from 1.
+type Listed = starter | ingredient(Sixteenths)
+type ListSketch = List<Listed> where it.size <= 8
+
+data ScaleSketch {
+  resolution: Resolution,
+  least: u8,
+  spare: u16,
+  only: ListSketch?,
+  barred: ListSketch?,
+}
+
 data FlourSketch { size: Fraction, in_starter: Sixteenths? }
 data PartSketch { magnitude: Magnitude, size: Fraction, in_starter: Sixteenths? }
 
@@ -28,12 +40,14 @@ type ScaleSketches = List<ScaleSketch> where it.size <= 4
 type FlourSketches = List<FlourSketch> where it.size <= 3
 type PartSketches = List<PartSketch> where it.size <= 6
 
-// With no `hand`, hand additions are finer than any scale.
+// With no `hand`, hand additions are finer than any scale. `has_lists` keeps plants with no lists
+// at all common.
 pub type PlantSketch {
   bowl: Fraction,
   hand: Resolution?,
   numbering: Sixteenths,
   scales: ScaleSketches,
+  has_lists: Bool,
 }
 
 // The main flour is what the other flours leave of 100 percent.
@@ -46,6 +60,17 @@ pub type OrderSketch {
 
 pub const starter_code = 99
 
+// Leaves out any code that's been used, since a scale can't have one twice.
+fn unused_codes(sketch: [Listed], edit used: Set<Int>) -> Codes {
+  var codes = List<IngredientCode>()
+  for listed in sketch {
+    code = if listed is :ingredient(at) { at % 8 + 1 } else { starter_code }
+    if used.add(code) { codes.push(code) }
+  }
+
+  Frozen.of(codes)
+}
+
 pub fn PlantSketch.build(self) -> Plant {
   var scales = List<Scale>()
   for at, sketch in @scales {
@@ -56,12 +81,17 @@ pub fn PlantSketch.build(self) -> Plant {
     // quickly.
     most = min(2 * least + 5_000_000 / step + sketch.spare, 65_535)
     number = (@numbering + 7 * at) % 15 + 1
+    var used = Set<Int>()
+    only = sketch.only.map(list => unused_codes(list, edit used))
+    barred = sketch.barred.map(list => unused_codes(list, edit used))
     scales.push(Scale {
       number,
       name: "scale {number}",
       step_g: Grams.units(step),
       min_kg: Kilograms.units(least * step),
       max_kg: Kilograms.units(most * step),
+      only: if @has_lists { only } else { none },
+      barred: if @has_lists { barred } else { none },
     })
   }
 
