@@ -40,9 +40,13 @@ fn portion(
   weight: Int,
   batches: Int,
 ) -> Portion {
+  usable = plant.scales.filter(
+    scale => is_allowed(scale, code, inside) and weight / batches >= scale.min_kg.units
+  )
+  listing = usable.filter(scale => scale.only is some(codes) and codes.value.any(it => it == code))
+
   var best: Portion? = none
-  for scale in plant.scales {
-    if not is_allowed(scale, code, inside) or weight / batches < scale.min_kg.units { continue }
+  for scale in if listing.is_empty() { usable } else { listing } {
     step = scale.step_g.units
     most = scale.max_kg.units
     tried = Portion { code, scale: scale.number, step, most, weight: weight - weight % step }

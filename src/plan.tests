@@ -1,5 +1,5 @@
 import ./order { Ingredient, Percent, Starter }
-import ./samples { codes, sample_order, sample_plant }
+import ./samples { codes, dedicated_plant, sample_order, sample_plant }
 import ./weights { Kilograms, Load }
 
 fn plain_order(dough_kg: Load, extras: [Percent]) -> Order {
@@ -96,4 +96,30 @@ test "a dose under one hand step is refused if the scale that could weigh it may
 
   plant.scales[2].barred = codes([2])
   expect make(plant, order) fails :too_light("extra", 1)
+}
+
+test "water goes through its meter in two loads, though a shared scale would take one" {
+  expect doses(make(dedicated_plant(), sample_order()), 1)
+    == [(90, 2, 1177), (1, 1, 741), (10, 4, 506), (10, 4, 506), (20, 3, 1744), (30, 0, 35)]
+}
+
+test "flour that's too light for its silo goes on a shared scale" {
+  expect doses(make(dedicated_plant(), Order { ..sample_order(), dough_kg: 18 }), 1)
+    == [(90, 3, 2825), (1, 2, 444), (10, 4, 121), (20, 3, 209), (30, 0, 4)]
+}
+
+test "a starter goes on the scale that lists it, even if that takes more batches" {
+  var plant = sample_plant()
+  plant.scales.push(Scale {
+    number: 5,
+    name: "tub",
+    step_g: 10,
+    min_kg: 1,
+    max_kg: 2,
+    only: codes([90]),
+  })
+
+  // The other four things leave eight loads, and 70.63 kg takes nine in each of four batches.
+  plan = make(plant, sample_order())
+  expect plan.batches == 5 and doses(plan, 1).count(dose => dose.0 == 90 and dose.1 == 5) == 8
 }

@@ -152,7 +152,9 @@ spec fn Scale.loads_for(self, weight: Int, batches: Int) -> Int {
   @fewest_loads(shares.exact_share(weight / @step_g.units, batches, 0))
 }
 
+// Both scales may take the thing, so one that has an `only` lists it there.
 spec fn Scale.is_better_than(self, other: Scale, weight: Int, batches: Int) -> Bool {
+  if (@only is none) != (other.only is none) { return other.only is none }
   loads = @loads_for(weight, batches)
   other_loads = other.loads_for(weight, batches)
   loads < other_loads or (loads == other_loads and @step_g.units < other.step_g.units)
@@ -177,16 +179,16 @@ pub spec fn Plant.is_best_scale(
 }
 
 // Chooses where to weigh an ingredient, given the scales that may take it and its weight in the
-// whole order. Dosing steps are scarce, so the scale that needs the fewest loads wins, and then the
-// finest.
+// whole order. Those that list it in `only` come first. Dosing steps are scarce, so then the scale
+// that needs the fewest loads wins, and then the finest.
 pub fn Plant.scale_for(self, allowed: [Scale], weight: Milligrams, batches: BatchNumber) -> Scale {
   proved require every scale in allowed { @scales.has(scale) }
   claim result.is_hand() == every scale in allowed { weight < scale.min_kg.units * batches }
   claim @is_best_scale(allowed, result, weight, batches)
 
-  best = allowed
-    .filter(scale => scale.can_weigh(weight, batches))
-    .min_by(scale => { (scale.loads_per_batch(weight, batches), scale.step()) })
+  best = allowed.filter(scale => scale.can_weigh(weight, batches)).min_by(scale => {
+    (scale.only is none, scale.loads_per_batch(weight, batches), scale.step())
+  })
 
   best else @hand()
 }

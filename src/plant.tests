@@ -42,6 +42,17 @@ test "of two scales that are as good, the first listed is chosen" {
   expect chosen_among([twin, micro], kilogram).name == "twin"
 }
 
+test "a scale that lists it comes first if it's heavy enough, and then the usual order applies" {
+  [silo, mid, micro] = sample_plant().scales else panic("the sample has three scales")
+  own_silo = Scale { ..silo, only: codes([1]) }
+  own_micro = Scale { ..micro, only: codes([1]) }
+  expect chosen_among([mid, own_silo], 10 * kilogram).name == "silo"
+  expect chosen_among([mid, own_silo], 10 * kilogram - 1).name == "mid"
+  expect chosen_among([mid, own_micro], 30 * kilogram).name == "micro"
+  expect chosen_among([own_micro, mid, own_silo], 30 * kilogram).name == "silo"
+  expect chosen_among([mid, Scale { ..silo, barred: codes([2]) }], 10 * kilogram).name == "mid"
+}
+
 test "what's too light for every scale in each batch is added by hand" {
   expect chosen(50 * gram) == "micro"
   expect chosen(50 * gram - 1) == "by hand"

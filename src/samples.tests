@@ -5,10 +5,12 @@ import ./order { Order }
 import ./plant { Codes, Plant }
 
 pub const plant_json: [u8] = embed "../examples/plant.json"
+pub const dedicated_json: [u8] = embed "../examples/dedicated.json"
 pub const order_json: [u8] = embed "../examples/country.json"
 pub const order_sheet: [u8] = embed "../examples/country.txt"
 
 pub fn sample_plant() -> Plant { json.decode_strict<Plant>(plant_json) }
+pub fn dedicated_plant() -> Plant { json.decode_strict<Plant>(dedicated_json) }
 pub fn sample_order() -> Order { json.decode_strict<Order>(order_json) }
 
 pub fn codes(take list: List<IngredientCode>) -> Codes { Frozen.of(list) }
