@@ -1,6 +1,8 @@
 {
   "bowl_kg": 160,
+  "bowl_min_kg": 15,
   "hand_step_g": 0.1,
+  "hand_max_kg": 7,
   "scales": [
     {"number": 1, "name": "silo", "step_g": 100, "min_kg": 10, "max_kg": 80, "only": [1, 2]},
     {"number": 4, "name": "water meter", "step_g": 50, "min_kg": 2, "max_kg": 30, "only": [10]},

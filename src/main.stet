@@ -3,6 +3,7 @@ import cli
 import io
 import json { Json }
 import system
+import ./batch_limits { Breach }
 import ./card { max_batches, max_doses }
 import ./deck { Fault, Mismatch }
 import ./order { Order }
@@ -10,6 +11,7 @@ import ./plan { Problem }
 import ./plant { Plant }
 import ./rules
 import ./sheet
+import ./weights { show }
 
 // Nothing is saved but a deck whose cards have all been compared, and that was planned for the
 // plant and the order that were read.
@@ -85,6 +87,15 @@ fn explain_problem(problem: Problem) -> Text {
   }
 }
 
+fn explain_breach(breach: Breach) -> Text {
+  match breach {
+    :too_much_by_hand(name, weight, most) =>
+      "a batch has {show(weight)} of {name} by hand, but hand_max_kg is {show(most)}"
+    :batch_too_light(weight, least) =>
+      "a batch weighs {show(weight)}, but bowl_min_kg is {show(least)}"
+  }
+}
+
 fn explain_fault(fault: Fault) -> Text {
   match fault {
     :unwritable(why) => "the old writer refuses it ({why.name})"
@@ -100,6 +111,10 @@ fn run(options: Options) {
   the_order = read<Order>(options.order)
   the_plan = plan.make(the_plant, the_order) catch problem {
     fail Failure { trouble: :impossible_order, message: explain_problem(problem) }
+  }
+
+  batch_limits.check(the_plant, the_plan) catch breach {
+    fail Failure { trouble: :impossible_order, message: explain_breach(breach) }
   }
 
   cards = deck.write(the_plant, the_plan) catch Mismatch { number, fault } {

@@ -4,7 +4,9 @@ import server/scenarios {
   write_file,
 }
 import ./old_cards { OldCards }
-import ./samples { edited, order_json, order_sheet, plant_json, sample_order, sample_plant }
+import ./samples {
+  dedicated_json, edited, order_json, order_sheet, plant_json, sample_order, sample_plant,
+}
 
 fn with_tool(scene: fn()) {
   scenarios.run(main, autostart: false, () => {
@@ -51,6 +53,83 @@ test "an order that can't be made exits with 1" with scenarios {
   })
 }
 
+const sesame_json = """
+  \{"product": "SESAME", "dough_kg": 297.5, "ingredients": [
+    \{"code": 1, "name": "white flour", "flour": true, "percent": 100},
+    \{"code": 10, "name": "water", "percent": 60},
+    \{"code": 20, "name": "salt", "percent": 2},
+    \{"code": 40, "name": "sesame", "percent": 8}]}
+  """
+
+test "too much by hand exits with 1, and saves nothing" with scenarios {
+  with_tool(() => {
+    write_file("plant", dedicated_json)
+    write_file("order", edited(sesame_json, "297.5", "297.503"))
+    expect run_command("plant order -o cards")
+      == refused(1, "a batch has 7.0001 kg of sesame by hand, but hand_max_kg is 7 kg")
+    expect read_file_bytes("cards") is none
+
+    write_file("order", sesame_json)
+    expect run_command("plant order -o cards").exit_code == 0
+  })
+}
+
+// Its water meter is so small that the cards, and not the bowl, decide the number of batches.
+const small_meter_json = """
+  \{"bowl_kg": 160, "hand_step_g": 0.1, "bowl_min_kg": 81, "scales": [
+    \{"number": 1, "name": "silo", "step_g": 100, "min_kg": 10, "max_kg": 80, "only": [1, 2]},
+    \{"number": 4, "name": "water meter", "step_g": 50, "min_kg": 1, "max_kg": 3, "only": [10]},
+    \{"number": 6, "name": "old silo", "step_g": 100, "min_kg": 10, "max_kg": 200, "only": []},
+    \{"number": 2, "name": "mid", "step_g": 20, "min_kg": 1, "max_kg": 60},
+    \{"number": 3, "name": "micro", "step_g": 1, "min_kg": 0.05, "max_kg": 3}]}
+  """
+
+const white_json = """
+  \{"product": "WHITE", "dough_kg": 324, "ingredients": [
+    \{"code": 1, "name": "white flour", "flour": true, "percent": 100},
+    \{"code": 10, "name": "water", "percent": 60},
+    \{"code": 20, "name": "salt", "percent": 2}]}
+  """
+
+test "a batch that's too light exits with 1, and saves nothing" with scenarios {
+  with_tool(() => {
+    write_file("plant", small_meter_json)
+    write_file("order", edited(white_json, "324", "323.9"))
+    expect run_command("plant order -o cards")
+      == refused(1, "a batch weighs 80.849 kg, but bowl_min_kg is 81 kg")
+    expect read_file_bytes("cards") is none
+
+    write_file("order", white_json)
+    expect run_command("plant order") == CommandResult {
+      stdout: """
+        WHITE: 324 kg of dough in 4 batches
+
+        Batches 1 to 4: 81 kg each
+          white flour  silo         50 kg
+          water        water meter   3 kg
+          water        water meter   3 kg
+          water        water meter   3 kg
+          water        water meter   3 kg
+          water        water meter   3 kg
+          water        water meter   3 kg
+          water        water meter   3 kg
+          water        water meter   3 kg
+          water        water meter   3 kg
+          water        water meter   3 kg
+          salt         micro         1 kg
+
+        Whole order     fresh  in starter   total  target
+          white flour  200 kg           -  200 kg  200 kg
+          water        120 kg           -  120 kg  120 kg
+          salt           4 kg           -    4 kg    4 kg
+
+        The old reader sees the same on both writers' cards.
+
+        """,
+    }
+  })
+}
+
 test "bad input exits with 2" with scenarios {
   with_tool(() => {
     expect run_command("plant x") == refused(2, "x: no such file or folder")
@@ -58,6 +137,10 @@ test "bad input exits with 2" with scenarios {
     expect run_edited(`"code": 20`, `"code": 0`)
       == refused(2, "edited: ingredients[3].code: must be 1 to 4095")
     expect run_command("plant").exit_code == 2
+
+    write_file("plant", edited(dedicated_json, "[1, 2]", `[1, 2], "never": [2]`))
+    expect run_command("plant order")
+      == refused(2, "plant: scales[0]: a code is given twice in this scale's lists")
   })
 }
 

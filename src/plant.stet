@@ -32,10 +32,17 @@ pub data Scale {
 
 pub Scale is Json { barred as "never" }
 
-pub data Plant { bowl_kg: Load, hand_step_g: Step, scales: List<Scale> }
+pub data Plant {
+  bowl_kg: Load,
+  hand_step_g: Step,
+  scales: List<Scale>,
+  hand_max_kg: Load? = none,
+  bowl_min_kg: Load? = none,
+}
   where scales.all(scale => scale.number != hand_number), "scale 0 is kept for hand additions",
     scales.all(scale => scales.count(other => other.number == scale.number) == 1),
-    "two scales have the same number"
+    "two scales have the same number",
+    bowl_min_kg is not some(least) or least <= bowl_kg, "bowl_min_kg can't be above bowl_kg"
 
 pub Plant is Json
 

@@ -107,3 +107,10 @@ test "a code that's out of range, or given twice on one scale, is refused" {
 
   expect refusal(`"silo"`, `"silo", "barred": [1]`).contains("isn't allowed here")
 }
+
+test "the limits are weights like the bowl's, and the least batch is no more than the bowl" {
+  expect refusal("160", `160, "bowl_min_kg": 160, "hand_max_kg": 200`) == "accepted"
+  expect refusal("160", `160, "bowl_min_kg": 160.000001`).contains("can't be above bowl_kg")
+  expect refusal("160", `160, "bowl_min_kg": 0`).contains("must be above 0")
+  expect refusal("160", `160, "hand_max_kg": 0`).contains("must be above 0")
+}

@@ -2,6 +2,7 @@
 // plan, so they'd still mean the same under another planner. None of this is built.
 part rules_proof
 
+import ./batch_limits
 import ./card { Card, Dose }
 import ./deck
 import ./old_cards { View, Weighing }
@@ -16,6 +17,7 @@ pub spec fn are_kept(plant: Plant, order: Order, views: [View]) -> Bool {
       and view.batches == views.size
       and fits_bowl(plant, view)
       and fits_mixer(plant, view)
+      and keeps_limits(plant, view)
       and every weighing in view.weighings {
         is_ordered(order, weighing)
           and is_by_hand_if_light(plant, order, views, weighing)
@@ -106,6 +108,15 @@ spec fn stays_clean(scale: Scale, order: Order, weighing: Weighing) -> Bool {
       item.in_starter > 0 and not order.ingredients.any(it => it.code == weighing.ingredient)
     scale.barred is not some(codes) or not codes.value.has(item.code) or not (is_fresh or is_inside)
   }
+}
+
+// Rule 8.
+spec fn keeps_limits(plant: Plant, view: View) -> Bool {
+  (plant.bowl_min_kg is not some(least)
+      or view.weighings.sum(weighing => weighing.milligrams) >= least.units)
+    and (plant.hand_max_kg is not some(most) or every weighing in view.weighings {
+      weighing.scale != 0 or in_batch(view.weighings, weighing.ingredient) <= most.units
+    })
 }
 
 spec fn in_batch(weighings: [Weighing], code: Int) -> Int {

@@ -1,5 +1,6 @@
 // Tries the rules in NOTES.md on generated plants and orders, judging only by what the old reader
 // sees on the cards. The arithmetic is written from the spec, and shares none of the planner's.
+import ./batch_limits
 import ./deck
 import ./model
 import ./old_cards { OldCards, Resolutions, View, Weighing }
@@ -146,6 +147,42 @@ test "the cards keep every rule when their dosing steps run out" (
     expect model.cards(plant, crowded) fails :too_many_things
   } else {
     expect_rules_kept(plant, crowded)
+  }
+}
+
+// Each limit is put at the cards' own extreme, or a milligram to either side of it.
+test "an order is refused exactly when one of its cards breaks a limit" (
+  plant_sketch: PlantSketch,
+  order_sketch: OrderSketch,
+) {
+  free = plant_sketch.build()
+  order = order_sketch.build()
+  planned = plan.make(free, order) catch :too_light(_, _) { return }
+  views = read_back(free, deck.write(free, planned).bytes)
+  lightest = views.map(view => total(view.weighings)).min() else panic("a deck has cards")
+  by_hand = views.flat_map(
+    view => view.weighings
+      .filter(weighing => weighing.scale == 0)
+      .map(weighing => total(weighings_of([view], weighing.ingredient)))
+  )
+
+  for (hand_margin, bowl_margin) in [(0, 0), (1, 1), (-1, 0), (0, -1), (-1, -1)] {
+    most = (by_hand.max() else 2) + hand_margin
+    least = min(lightest - bowl_margin, free.bowl_kg.units)
+    plant = Plant {
+      ..free,
+      hand_max_kg: Kilograms.units(most),
+      bowl_min_kg: Kilograms.units(least),
+    }
+
+    expect plan.make(plant, order) == planned
+    if by_hand.first_where(weight => weight > most) is some(weight) {
+      expect batch_limits.check(plant, planned) fails :too_much_by_hand(_, weight, most)
+    } else if lightest < least {
+      expect batch_limits.check(plant, planned) fails :batch_too_light(lightest, least)
+    } else {
+      batch_limits.check(plant, planned)
+    }
   }
 }
 

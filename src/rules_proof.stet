@@ -3,11 +3,15 @@ part of rules
 
 pub proof fn follow_from_plan(plant: Plant, order: Order, plan: Plan, views: [View]) {
   require plan.is_made_for(plant, order) and deck.shows(plant, plan, views)
+  require batch_limits.keeps_hand_max(plant, plan) and batch_limits.keeps_bowl_min(plant, plan)
   claim are_kept(plant, order, views)
 
   lines_are_usable(plant, order, plan)
   prove every at, view in views {
-    has_shares(plan, at + 1, view) and fits_bowl(plant, view) and fits_mixer(plant, view)
+    has_shares(plan, at + 1, view)
+      and fits_bowl(plant, view)
+      and fits_mixer(plant, view)
+      and keeps_limits(plant, view)
   } by {
     view_has_shares(plant, plan, at + 1, plan.card(at + 1), view)
     shares_add_to_batch(plan, at + 1, view)
