@@ -1,4 +1,4 @@
-// batchcards PLANT ORDER [--out CARDS]
+// batchcards PLANT ORDER [--out CARDS] [--by-scale]
 import cli
 import io
 import json { Json }
@@ -34,9 +34,12 @@ data Options {
   plant: cli.File,  // the bowl and the scales, as JSON
   order: cli.File,  // the recipe and how much dough to make, as JSON
   out: cli.File?,   // save the cards in this file
+  by_scale: Bool,   // add each scale's totals to the sheet
 }
 
-Options is cli.Cli { plant as "PLANT", order as "ORDER", out as "-o --out CARDS" }
+Options is cli.Cli {
+  plant as "PLANT", order as "ORDER", out as "-o --out CARDS", by_scale as "--by-scale"
+}
 
 table Trouble      | exit_code: u8 {
   impossible_order | 1
@@ -123,7 +126,7 @@ fn run(options: Options) {
 
   proof rules.follow_from_plan(the_plant, the_order, the_plan, cards.views)
   if options.out is some(out) { save(out, cards.bytes, options) }
-  io.write_stdout(sheet.text(the_order, the_plan, cards)) catch e {
+  io.write_stdout(sheet.text(the_plant, the_order, the_plan, cards, options.by_scale)) catch e {
     fail Failure { trouble: :lost_output, message: "the sheet is incomplete: {e.unquoted()}" }
   }
 }

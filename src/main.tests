@@ -5,7 +5,8 @@ import server/scenarios {
 }
 import ./old_cards { OldCards }
 import ./samples {
-  dedicated_json, edited, order_json, order_sheet, plant_json, sample_order, sample_plant,
+  by_scale_sheet, dedicated_json, edited, order_json, order_sheet, plant_json, sample_order,
+  sample_plant,
 }
 
 fn with_tool(scene: fn()) {
@@ -42,6 +43,101 @@ test "the sheet is printed, and the cards are saved if asked for" with scenarios
   })
 }
 
+// The example of a plant with lists, with no sesame to keep off its shared scales.
+fn open_plant() -> Text {
+  edited(dedicated_json, `"hand_max_kg": 7`, `"hand_max_kg": 5`).replace(`, "never": [40]`, "")
+}
+
+test "--by-scale adds a table to the sheet, and doesn't change the cards" with scenarios {
+  with_tool(() => {
+    write_file("plant", open_plant())
+    expect run_command("plant order --by-scale -o with")
+      == CommandResult { stdout: by_scale_sheet.utf8_lossy() }
+    expect run_command("plant order -o without").exit_code == 0
+    expect read_file_bytes("with")?.size == 192
+    expect read_file_bytes("with") == read_file_bytes("without")
+  })
+}
+
+test "a small order's flour is on a shared scale" with scenarios {
+  with_tool(() => {
+    write_file("plant", open_plant())
+    write_file("order", edited(order_json, "450", "18"))
+    expect run_command("plant order") == CommandResult {
+      stdout: """
+        COUNTRY: 17.9644 kg of dough in 1 batch
+
+        Batch 1: 17.9644 kg
+          levain         micro        2.825 kg
+          white flour    mid           8.88 kg
+          water          water meter   6.05 kg
+          salt           micro           209 g
+          ascorbic acid  by hand         0.4 g
+
+        Whole order        fresh  in starter      total     target
+          white flour    8.88 kg    1.046 kg   9.926 kg   9.942 kg
+          rye flour            -   523.148 g  523.148 g  523.243 g
+          water          6.05 kg    1.256 kg   7.306 kg   7.325 kg
+          salt             209 g           -      209 g  209.297 g
+          ascorbic acid    0.4 g           -      0.4 g    0.418 g
+
+        The old reader sees the same on both writers' cards.
+
+        """,
+    }
+  })
+}
+
+test "a starter with rye in it stays off the scale that never takes rye" with scenarios {
+  with_tool(() => {
+    bench = `{"number": 5, "name": "rye bench", "step_g": 50, "min_kg": 1, "max_kg": 15}`
+    write_file(
+      "plant",
+      edited(open_plant(), `"max_kg": 60}`, `"max_kg": 60, "never": [2]}, ` + bench),
+    )
+    expect run_command("plant order --by-scale") == CommandResult {
+      stdout: """
+        COUNTRY: 449.8924 kg of dough in 3 batches
+
+        Batches 1 to 2: 149.9975 kg each
+          levain         rye bench     11.8 kg
+          levain         rye bench    11.75 kg
+          white flour    silo          74.1 kg
+          water          water meter   25.3 kg
+          water          water meter   25.3 kg
+          salt           micro        1.744 kg
+          ascorbic acid  by hand         3.5 g
+
+        Batch 3: 149.8974 kg
+          levain         rye bench    11.75 kg
+          levain         rye bench    11.75 kg
+          white flour    silo          74.1 kg
+          water          water meter   25.3 kg
+          water          water meter  25.25 kg
+          salt           micro        1.744 kg
+          ascorbic acid  by hand         3.4 g
+
+        Whole order          fresh  in starter       total      target
+          white flour     222.3 kg   26.148 kg  248.448 kg  248.541 kg
+          rye flour              -   13.074 kg   13.074 kg   13.081 kg
+          water          151.75 kg   31.378 kg  183.128 kg  183.135 kg
+          salt            5.232 kg           -    5.232 kg    5.232 kg
+          ascorbic acid     10.4 g           -      10.4 g    10.464 g
+
+        By scale
+          silo         white flour     222.3 kg
+          water meter  water          151.75 kg
+          rye bench    levain           70.6 kg
+          micro        salt            5.232 kg
+          by hand      ascorbic acid     10.4 g
+
+        The old reader sees the same on both writers' cards.
+
+        """,
+    }
+  })
+}
+
 test "an order that can't be made exits with 1" with scenarios {
   with_tool(() => {
     expect run_edited("450", "1")
@@ -61,7 +157,8 @@ const sesame_json = """
     \{"code": 40, "name": "sesame", "percent": 8}]}
   """
 
-test "too much by hand exits with 1, and saves nothing" with scenarios {
+test "too much by hand exits with 1 and saves nothing, but the limit itself is fine"
+    with scenarios {
   with_tool(() => {
     write_file("plant", dedicated_json)
     write_file("order", edited(sesame_json, "297.5", "297.503"))
@@ -70,7 +167,35 @@ test "too much by hand exits with 1, and saves nothing" with scenarios {
     expect read_file_bytes("cards") is none
 
     write_file("order", sesame_json)
-    expect run_command("plant order -o cards").exit_code == 0
+    expect run_command("plant order --by-scale") == CommandResult {
+      stdout: """
+        SESAME: 297.5 kg of dough in 2 batches
+
+        Batches 1 to 2: 148.75 kg each
+          white flour  silo          43.8 kg
+          white flour  silo          43.7 kg
+          water        water meter  26.25 kg
+          water        water meter  26.25 kg
+          salt         micro         1.75 kg
+          sesame       by hand        3.5 kg
+          sesame       by hand        3.5 kg
+
+        Whole order     fresh  in starter   total  target
+          white flour  175 kg           -  175 kg  175 kg
+          water        105 kg           -  105 kg  105 kg
+          salt         3.5 kg           -  3.5 kg  3.5 kg
+          sesame        14 kg           -   14 kg   14 kg
+
+        By scale
+          silo         white flour  175 kg
+          water meter  water        105 kg
+          micro        salt         3.5 kg
+          by hand      sesame        14 kg
+
+        The old reader sees the same on both writers' cards.
+
+        """,
+    }
   })
 }
 

@@ -8,6 +8,7 @@ pub const plant_json: [u8] = embed "../examples/plant.json"
 pub const dedicated_json: [u8] = embed "../examples/dedicated.json"
 pub const order_json: [u8] = embed "../examples/country.json"
 pub const order_sheet: [u8] = embed "../examples/country.txt"
+pub const by_scale_sheet: [u8] = embed "../examples/country_by_scale.txt"
 
 pub fn sample_plant() -> Plant { json.decode_strict<Plant>(plant_json) }
 pub fn dedicated_plant() -> Plant { json.decode_strict<Plant>(dedicated_json) }

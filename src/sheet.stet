@@ -4,9 +4,10 @@ import ./deck { Deck }
 import ./old_cards { View, Weighing }
 import ./order { Order }
 import ./plan { Plan }
+import ./plant { Plant }
 import ./weights { show, show_rounded }
 
-pub fn text(order: Order, plan: Plan, deck: Deck) -> Text {
+pub fn text(plant: Plant, order: Order, plan: Plan, deck: Deck, by_scale: Bool = false) -> Text {
   dough = deck.views.sum(weight_of)
   batches = plan.batches.with_noun("batch", "batches")
   var sections: List<Text> = ["{order.product}: {show(dough)} of dough in {batches}\n"]
@@ -15,6 +16,7 @@ pub fn text(order: Order, plan: Plan, deck: Deck) -> Text {
   }
 
   sections.push(totals(order, plan))
+  if by_scale { sections.push(scale_totals(plant, plan)) }
   sections.push("The old reader sees the same on both writers' cards.\n")
   sections.join("\n")
 }
@@ -55,4 +57,19 @@ fn totals(order: Order, plan: Plan) -> Text {
   }
 
   unicode.format_table(rows, [:left, :right, :right, :right, :right])
+}
+
+// What each scale has to be ready to weigh, over the whole order.
+fn scale_totals(plant: Plant, plan: Plan) -> Text {
+  dosed = plan.lines().filter(line => line.steps > 0)
+  var rows = List<List<Text>>()
+  for scale in plant.scales + [plant.hand()] {
+    for line in dosed {
+      if line.scale.number == scale.number {
+        rows.push(["", scale.name, line.name, show(line.weight())])
+      }
+    }
+  }
+
+  "By scale\n" + unicode.format_table(rows, [:left, :left, :left, :right])
 }

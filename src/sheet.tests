@@ -7,7 +7,7 @@ import ./weights { Grams, Kilograms }
 
 fn sheet_for(order: Order) -> Text {
   plan = planning.make(sample_plant(), order)
-  text(order, plan, decks.write(sample_plant(), plan))
+  text(sample_plant(), order, plan, decks.write(sample_plant(), plan))
 }
 
 test "the sample's sheet" { expect sheet_for(sample_order()) == order_sheet.utf8_lossy() }
@@ -99,7 +99,7 @@ test "a baker reads the cards' doses and totals on the sheet" (
   order = order_sketch.build()
   plan = planning.make(plant, order) catch :too_light(_, _) { return }
   deck = decks.write(plant, plan)
-  sheet = text(order, plan, deck)
+  sheet = text(plant, order, plan, deck)
   sections = sheet.split_text("\n\n")
   expect read_batches(sections[1..sections.size - 2]) == deck.views.map(view => view.weighings)
 
@@ -119,4 +119,50 @@ test "a baker reads the cards' doses and totals on the sheet" (
     expect_total(total, weighed + brought)
     expect_total(target, i128(order.dough_kg.units) * item.percent.units / percent_sum)
   }
+}
+
+test "the table by scale adds up the cards' doses, and changes nothing else on the sheet" (
+  plant_sketch: PlantSketch,
+  order_sketch: OrderSketch,
+) {
+  plant = plant_sketch.build()
+  order = order_sketch.build()
+  plan = planning.make(plant, order) catch :too_light(_, _) { return }
+  deck = decks.write(plant, plan)
+  sheet = text(plant, order, plan, deck, by_scale: true)
+  var sections = sheet.split_text("\n\n")
+  rows = sections.remove(sections.size - 2).lines()
+  expect sections.join("\n\n") == text(plant, order, plan, deck)
+  expect rows[0] == "By scale"
+
+  var sums = Map<(u16, u8), Int>()
+  for view in deck.views {
+    for it in view.weighings {
+      sums.get_or_insert((it.ingredient, it.scale), 0) += it.milligrams
+    }
+  }
+
+  // The sort is stable, so each scale's things stay in dosing order.
+  expected = sums
+    .map((key, milligrams) => Weighing { ingredient: key.0, scale: key.1, milligrams })
+    .sorted_by(it => plant.scales.find_where(scale => scale.number == it.scale) else 16)
+
+  expect rows[1..].map(row => {
+    [scale, name, weight] = cells(row) else panic("not a scale's row")
+    read_dose("{name}  {scale}  {weight}")
+  }) == expected
+}
+
+test "scales that share a name keep their own places in the table by scale" {
+  var plant = sample_plant()
+  for edit scale in plant.scales { scale.name = "by hand" }
+  expect scale_totals(plant, planning.make(plant, sample_order())) == """
+    By scale
+      by hand  white flour    222.3 kg
+      by hand  water          151.7 kg
+      by hand  levain         70.62 kg
+      by hand  salt           5.232 kg
+      by hand  ascorbic acid    10.4 g
+
+    """
 }
