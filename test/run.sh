@@ -39,3 +39,18 @@ code=0
 "$PROGRAM" small_bowl order 2> errors || code=$?
 [ "$code" -eq 1 ]
 grep -F '4095 ingredients have to be dosed, but a card has 12 dosing steps' errors
+
+# The longest lists, with the most batches. Only the last scale takes anything, and no scale takes
+# the flour.
+codes=$(seq -s , 4094)
+{
+  printf '{"bowl_kg": 11.1, "bowl_min_kg": 11.1, "hand_step_g": 1, "hand_max_kg": 10, "scales": ['
+  scale='{"number": %d, "name": "scale %d", "step_g": 1, "min_kg": 0.05, "max_kg": 20, "%s": [%s]}'
+  for number in $(seq 14); do printf "$scale," "$number" "$number" never "$codes,4095"; done
+  printf "$scale]}" 15 15 only "$codes"
+} > long_lists
+large_order 11 > order
+"$PROGRAM" --by-scale long_lists order --out cards > sheet
+[ "$(wc -c < cards)" -eq $((65535 * 64)) ]
+[ "$(grep -cxF '  scale 15  extra  6553.5 kg' sheet)" -eq 11 ]
+grep -xF '  by hand   flour  655350 kg' sheet
