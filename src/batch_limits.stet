@@ -32,6 +32,7 @@ pub fn check(plant: Plant, plan: Plan) {
   if plant.hand_max_kg is some(most) {
     for line in lines {
       weight = line.steps.ceil_div(plan.batches) * line.scale.step()
+      prove weight == line.steps_in(1, plan.batches) * line.scale.step_g.units
       if line.scale.is_hand() and weight > most.units {
         fail Breach.too_much_by_hand(line.name, weight, most.units)
       }
@@ -40,6 +41,7 @@ pub fn check(plant: Plant, plan: Plan) {
 
   if plant.bowl_min_kg is some(least) {
     weight = lines.sum(line => line.steps / plan.batches * line.scale.step())
+    prove weight == plan.batch_weight(plan.batches)
     if weight < least.units { fail Breach.batch_too_light(weight, least.units) }
   }
 }

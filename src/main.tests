@@ -265,7 +265,7 @@ test "bad input exits with 2" with scenarios {
 
     write_file("plant", edited(dedicated_json, "[1, 2]", `[1, 2], "never": [2]`))
     expect run_command("plant order")
-      == refused(2, "plant: scales[0]: a code is given twice in this scale's lists")
+      == refused(2, "plant: scales[0]: a code is given twice, in only and in never")
   })
 }
 

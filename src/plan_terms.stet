@@ -143,7 +143,7 @@ spec fn has_trace(plant: Plant, order: Order, name: Str, batches: Int) -> Bool {
     }
 }
 
-spec fn Line.is_well_placed(self, plant: Plant, order: Order, batches: Int) -> Bool {
+pub spec fn Line.is_well_placed(self, plant: Plant, order: Order, batches: Int) -> Bool {
   @is_placed_among(plant, plant.allowed_scales(order, @code), batches)
 }
 

@@ -11,7 +11,10 @@ pub type Step = Grams where 0 < it <= 10_000, "must be above 0, and at most 1000
 
 // A list can have thousands of codes, and every line of every plan that's tried has a copy of its
 // scale, so the copies share their lists.
-pub type Codes = Frozen<List<IngredientCode>>
+pub type Codes = Frozen<CodeList>
+
+pub type CodeList = List<IngredientCode>
+  where it.all(code => it.count(other => other == code) == 1), "a code is given twice"
 
 // Since the most that a scale weighs is twice the least or more, any weight from its least upward
 // can be divided into loads that it takes.
@@ -28,7 +31,10 @@ pub data Scale {
     max_kg.units % step_g.units == 0, "max_kg must be a whole number of steps",
     max_kg >= min_kg * 2, "max_kg must be at least twice min_kg",
     max_kg.units <= step_g.units * max_dose_steps, "max_kg must be at most 65535 steps",
-    not has_repeat(only, barred), "a code is given twice in this scale's lists"
+    only is not some(listed)
+      or barred is not some(others)
+      or listed.value.all(code => not others.value.has(code)),
+    "a code is given twice, in only and in never"
 
 pub Scale is Json { barred as "never" }
 
@@ -45,17 +51,6 @@ pub data Plant {
     bowl_min_kg is not some(least) or least <= bowl_kg, "bowl_min_kg can't be above bowl_kg"
 
 pub Plant is Json
-
-fn has_repeat(only: Codes?, barred: Codes?) -> Bool {
-  var seen = Set<Int>()
-  for list in [only, barred] {
-    for code in (list else continue).value {
-      if not seen.add(code) { return true }
-    }
-  }
-
-  false
-}
 
 pub spec fn Scale.bars(self, code: Int) -> Bool {
   @barred is some(codes) and any listed in codes.value { listed == code }
@@ -81,6 +76,11 @@ fn Scale.takes(self, order: Order, code: IngredientCode) -> Bool {
 }
 
 pub spec fn Plant.allowed_scales(self, order: Order, code: Int) -> [Scale] {
+  opaque
+
+  claim every scale in result { @scales.has(scale) and scale.may_take(order, code) }
+  claim every scale in @scales { not scale.may_take(order, code) or result.has(scale) }
+
   @scales.filter(scale => scale.may_take(order, code))
 }
 

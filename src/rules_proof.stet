@@ -196,4 +196,8 @@ proof fn load_is_in_place(
   claim is_ordered(order, weighing)
     and is_by_hand_if_light(plant, order, views, weighing)
     and is_on_allowed_scale(plant, order, weighing)
+
+  prove line.is_well_placed(plant, order, plan.batches)
+  prove every scale in plant.scales { scale.number != weighing.scale or scale == line.scale }
+  prove weighing.scale == 0 or line.scale.may_take(order, line.code)
 }
