@@ -49,6 +49,7 @@
   steps.
 - Weights are exact to the milligram and at most 1,000 tonnes, a step is at most 10 kg, and a
   percentage has four places and is at most 1,000. Other numbers are refused, as are unknown fields.
+- A list or a limit that's `null` counts as left out, so `"only": null` doesn't restrict a scale.
 - A product code is 1 to 8 capitals, digits or dashes.
 - `--out` replaces its file whole or not at all. It can't name an input, or where the sheet is
   printed, unless that's /dev/null. The sheet is printed after the cards are saved.

@@ -11,10 +11,17 @@ Build it with `stet build`, which needs a C compiler. Keep tmp/main.foreign besi
 
 That prints the batch sheet in [examples/country.txt](examples/country.txt), and saves one 64-byte
 card for each batch, laid out as [legacy/card.h](legacy/card.h) says. Without `--out`, it only prints.
+**Check that layout against a real mixer before a card is used,** since the spec gives none.
+
+`--by-scale` adds a table of what to get ready: each scale's exact total of each thing that it
+weighs, over the whole order. It doesn't change the cards. This prints
+[examples/country_by_scale.txt](examples/country_by_scale.txt):
+
+    tmp/main examples/dedicated.json examples/country.json --by-scale
 
 | Exit code | Meaning |
 |-|-|
-| 1 | The order can't be made in this plant |
+| 1 | The order can't be made in this plant, or a batch would break one of its limits |
 | 2 | An argument or an input file is wrong |
 | 3 | The cards or the sheet couldn't be written |
 | 4 | The two writers' cards didn't match, so nothing was saved |
@@ -23,6 +30,36 @@ card for each batch, laid out as [legacy/card.h](legacy/card.h) says. Without `-
 **The plant** ([example](examples/plant.json)) has the bowl's capacity `bowl_kg`, the resolution of
 hand additions `hand_step_g`, and `scales`. Each has a `number` from 1 to 15, a `name`, its
 resolution `step_g`, and the least and most that it weighs in one load, `min_kg` and `max_kg`.
+
+These fields are optional:
+
+| Field | Of | Meaning |
+|-|-|-|
+| `only` | a scale | It takes nothing but these codes. It takes the starter only if the starter's own code is listed. An empty list takes nothing. |
+| `never` | a scale | It takes none of these codes, nor a starter that contains any of them, even one that `only` lists. |
+| `hand_max_kg` | the plant | The most of any one thing that's added by hand to one batch, all its loads together. |
+| `bowl_min_kg` | the plant | The least that a batch may weigh. It can't be above `bowl_kg`. |
+
+A listed code is from 1 to 4095, needn't be in the order, and can't be given twice on one scale. In
+[this plant](examples/dedicated.json), the silo holds flours 1 and 2, the meter gives water (10),
+and sesame (40) stays off the shared scales, so it's added by hand:
+
+    {
+      "bowl_kg": 160,
+      "bowl_min_kg": 15,
+      "hand_step_g": 0.1,
+      "hand_max_kg": 7,
+      "scales": [
+        {"number": 1, "name": "silo", "step_g": 100, "min_kg": 10, "max_kg": 80, "only": [1, 2]},
+        {"number": 4, "name": "water meter", "step_g": 50, "min_kg": 2, "max_kg": 30, "only": [10]},
+        {"number": 2, "name": "mid", "step_g": 20, "min_kg": 1, "max_kg": 60, "never": [40]},
+        {"number": 3, "name": "micro", "step_g": 1, "min_kg": 0.05, "max_kg": 3, "never": [40]}
+      ]
+    }
+
+Of the scales that may take a thing and that it's heavy enough for, those that list it in `only`
+come first, even if that takes more batches. So flour goes in its silo, unless it's too light for
+that. The two limits don't change the plan. If a batch breaks one, the order is refused.
 
 **The order** ([example](examples/country.json)) has a `product` code, the total `dough_kg`, and
 `ingredients`. Each has a `code` from 1 to 4095, a `name`, and its `percent` of the total flour.
@@ -38,20 +75,25 @@ were read:
 - Each ingredient's order total, counting what's weighed fresh and what's in the dosed starter once
   each, is its target or less than one scale step under it. So is the starter's own total. For an
   ingredient that's all in the starter, that's a step of the starter's scale. Nothing else is dosed.
-- An ingredient is added by hand exactly when its average weight in a batch is below every scale's
-  least. Each load is within its scale's range.
+- Nothing is on a scale that may not take it. So no ingredient in a scale's `never` touches that
+  scale, either fresh or in the starter.
+- An ingredient or the starter is added by hand exactly when its average weight in a batch is below
+  the least of every scale that may take it. Each load is within its scale's range.
+- No batch weighs less than `bowl_min_kg`, or has more than `hand_max_kg` of one thing added by hand.
 - The bytes that are handed over to be saved are the order's cards, each once and in order, with
   nothing else. Each is laid out as legacy/card.h says, and is the very card that was compared.
 - The C code is given the plant's resolutions.
 
 **Of the plan:**
-- Each ingredient is on the scale that needs the fewest loads, and then the finest, of those that
-  it's heavy enough for.
+- Each thing is on the best of the scales that may take it and that it's heavy enough for: one that
+  lists it in `only`, then the one that needs the fewest loads, and then the finest.
 - With those scales and even batches, no fewer batches would fit the bowl and a card, counting up
   from the order's weight divided by the bowl's. Other scales or uneven batches aren't considered.
-- An order is refused only if it has over 12 things to dose, if no count up to 65,535 fits, or if in
-  as many batches as it needs at least, the recipe has a dose that's too light for every scale and
-  for the hand.
+- An order gets no plan only if it has over 12 things to dose, if no count up to 65,535 fits, or if
+  in as many batches as it needs at least, the recipe has a dose that's too light for the hand and
+  for every scale that may take it.
+- A plan is refused for a limit exactly when one of its batches breaks one, and for the hand's if
+  both are broken.
 
 The proofs start from the plant and the order once they've been decoded, and end at the bytes that
 are handed over to be saved. They don't rule out a panic, and nothing is proved about the C code,
@@ -62,9 +104,11 @@ the planned doses on them. It's proved that no saved card skips that check. A ca
 doses and 65,535 steps in each, are also checked as it's made.
 
 **Only tested:** reading the files; that the cards do get saved, whole or not at all, and never in
-the same file as the sheet; the sheet, the messages and the exit codes; the C code; the checksum;
-which of two equally good scales is chosen; the order of a card's doses, and that an ingredient's
-loads are equal; and that the largest orders don't panic. Generated plants and orders try the rules
-on the cards' bytes through the old reader, and compare them with a [plain model's](src/model.tests).
-They include blends of flour, cards whose dosing steps run out, and exact numbers of bowls. Their
-sheets are read back, and compared with the cards.
+the same file as the sheet; the sheet and its table by scale; the exit codes and the messages,
+including which thing and weight a limit's message gives; that the limits don't change the plan; the
+C code; the checksum; which of two equally good scales is chosen; the order of a card's doses, and
+that an ingredient's loads are equal; and that the largest orders don't panic. Generated plants and
+orders try the rules on the cards' bytes through the old reader, and compare them with a
+[plain model's](src/model.tests). They include scales with lists, blends of flour, cards whose dosing
+steps run out, exact numbers of bowls, and limits that are met or missed by a milligram. Their sheets
+are read back, and compared with the cards.
