@@ -69,16 +69,20 @@ fn portions(plant: Plant, order: Order, batches: Int) -> List<Portion> {
   whole = i128(order.ingredients.sum(item => item.percent.units))
   fermented = i128(order.ingredients.sum(item => item.in_starter.units))
 
+  recipe = Int(dough * fermented / whole)
+
   var found = List<Portion>()
   if order.starter is some(starter) {
     inside = order.ingredients.filter(item => item.in_starter > 0).map(item => Int(item.code))
-    found.push(
-      portion(plant, starter.code, inside, starter.name, Int(dough * fermented / whole), batches)
-    )
+    weight = min(recipe, starter.have_kg?.units else recipe)
+    found.push(portion(plant, starter.code, inside, starter.name, weight, batches))
   }
 
   dosed_starter = i128(found.sum(starter => starter.weight))
-  for item in order.ingredients.filter(item => item.in_starter < item.percent) {
+  for item in order.ingredients {
+    is_top_up = item.in_starter == item.percent
+    if is_top_up and dosed_starter + found[0].step > recipe { continue }
+
     wanted = dough * item.percent.units
     weight = if item.in_starter == 0 {
       wanted / whole
@@ -86,7 +90,12 @@ fn portions(plant: Plant, order: Order, batches: Int) -> List<Portion> {
       (wanted * fermented - dosed_starter * item.in_starter.units * whole) / (whole * fermented)
     }
 
-    found.push(portion(plant, item.code, [], item.name, Int(weight), batches))
+    fresh = portion(plant, item.code, [], item.name, Int(weight), batches) catch refusal {
+      if is_top_up and weight < found[0].step { continue }
+      fail refusal
+    }
+
+    found.push(fresh)
   }
 
   found
@@ -95,6 +104,8 @@ fn portions(plant: Plant, order: Order, batches: Int) -> List<Portion> {
 // Returns none if any batch is too much for the bowl or for a card.
 fn cards_in(plant: Plant, order: Order, batches: Int) -> List<View>? {
   all = portions(plant, order, batches)
+  if all.size > 12 { fail Refusal.too_many_things }
+
   var views = List<View>()
   for at in 0..batches {
     weighings = all.flat_map(it => it.loads(batches, at)

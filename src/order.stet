@@ -17,7 +17,8 @@ pub data Ingredient {
   where percent > 0, "percent must be above 0",
     in_starter <= percent, "in_starter can't be more than percent, which includes it"
 
-pub data Starter { code: IngredientCode, name: Text }
+// `have_kg` is what's in the tub. If it's left out, there's enough.
+pub data Starter { code: IngredientCode, name: Text, have_kg: Load? = none }
 
 // There are only this many ingredient codes.
 pub type Ingredients = List<Ingredient> where 1 <= it.size <= 4095, "must list 1 to 4095"
@@ -43,6 +44,20 @@ pub spec fn Order.starter_percent(self) -> Int { @ingredients.sum(item => item.i
 // The milligrams of starter that the order calls for, rounded down.
 pub spec fn Order.starter_needed(self) -> Int {
   @dough_kg.units * @starter_percent() / @dough_percent()
+}
+
+// Whether we have less starter than that.
+pub spec fn Order.lacks_starter(self) -> Bool {
+  @starter is some(starter) and starter.have_kg is some(have) and have.units < @starter_needed()
+}
+
+// The milligrams of starter to dose: what the order calls for, or what we have if that's less.
+pub spec fn Order.starter_to_dose(self) -> Int {
+  if @starter is some(starter) and starter.have_kg is some(have) {
+    min(have.units, @starter_needed())
+  } else {
+    @starter_needed()
+  }
 }
 
 // The milligrams of an ingredient that the recipe has outside the starter, rounded down.
@@ -80,10 +95,11 @@ pub spec fn Order.is_on_target(
   0 <= target - dosed < step * dough_percent * starter_percent
 }
 
-// Whether this much starter is what the order calls for, or less than one step under it. Fresh
-// flour and water make up for missing starter, so the ingredients' totals wouldn't show that it's
-// short.
+// Whether this much starter is its target, or less than one step under it. That's what the order
+// calls for, or what we have if that's less. Fresh flour and water make up for missing starter, so
+// the ingredients' totals wouldn't show that it's short.
 pub spec fn Order.is_starter_on_target(self, starter: Int, step: Int) -> Bool {
+  if @lacks_starter() { return 0 <= @starter_to_dose() - starter < step }
   target = @dough_kg.units * @starter_percent()
   0 <= target - starter * @dough_percent() < step * @dough_percent()
 }
@@ -97,6 +113,15 @@ pub fn Order.starter_weight(self) -> Milligrams {
   claim result == @starter_needed()
 
   Int(i128(@dough_kg.units) * @starter_parts() / @dough_parts())
+}
+
+// What's in the tub, if that's less than the order calls for.
+pub fn Order.short_starter(self) -> Milligrams? {
+  claim (result is not none) == @lacks_starter()
+  claim (result else @starter_needed()) == @starter_to_dose()
+
+  have = try @starter?.have_kg
+  if have.units < @starter_weight() { have.units } else { none }
 }
 
 // All of an ingredient that the order calls for, rounded down.

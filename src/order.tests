@@ -9,6 +9,10 @@ fn fresh_weights(order: Order, starter: Milligrams) -> List<Int> {
   order.ingredients.map(ingredient => Int(order.fresh_weight(ingredient, starter)))
 }
 
+fn with_tub(have_kg: Str) -> Order {
+  json.decode_strict<Order>(edited(order_json, `"levain"`, `"levain", "have_kg": ` + have_kg))
+}
+
 fn refusal(from: Str, to: Str) -> Text {
   _ = json.decode_strict<Order>(edited(order_json, from, to)) catch e { return "{e}" }
   "accepted"
@@ -23,6 +27,17 @@ test "the starter's flour and water are deducted once" {
 test "starter that isn't dosed isn't deducted" {
   expect fresh_weights(round_order(), 26_730_000)
     == [85_100_000, 50_000, 58_120_000, 2 * kilogram, 4000]
+}
+
+test "we're only short below the recipe's weight, rounded down to the milligram" {
+  expect sample_order().starter_weight() == 70_637_892
+  expect with_tub("70.637891").short_starter() == 70_637_891
+  expect with_tub(each("70.637892", "1000000", "null")).short_starter() is none
+}
+
+test "a bad have_kg is refused by name" {
+  weight = each("0", "-1", "1000000.000001", "0.0000001", "true", "[60]")
+  expect refusal(`"levain"`, `"levain", "have_kg": ` + weight).contains("starter.have_kg")
 }
 
 test "without a starter, everything is weighed fresh" {

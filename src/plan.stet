@@ -11,8 +11,8 @@ import ./weights { Milligrams }
 // the error doesn't grow with the number of batches.
 pub data Line { code: IngredientCode, name: Text, scale: Scale, steps: Size }
 
-// `fresh` has a line for each ingredient of the order. One that's all in the starter has no steps,
-// and the starter's scale.
+// `fresh` has a line for each ingredient of the order. One that's all in the starter, and isn't
+// topped up, has no steps and the starter's scale.
 pub data Plan { product: Product, batches: BatchNumber, starter: Line?, fresh: List<Line> }
 
 // The scales that may take the starter, and each ingredient of the order. They're the same for any
@@ -85,12 +85,17 @@ pub fn make(plant: Plant, order: Order) -> Plan {
   if count > max_doses { fail Problem.too_many_ingredients(count) }
 
   allowed = allowed_for(plant, order)
+  is_short = order.short_starter() is not none
   for batches in order.dough_kg.units.ceil_div(plant.bowl_kg.units)..=max_batches {
     // Every count is tried in turn, since the best scales change with it.
     invariant needs_at_least(plant, order, batches)
 
     plan = in_batches(plant, order, allowed, batches)
     if plan.fits(plant) { return plan }
+
+    // Top-ups take dosing steps too, and more batches would only help by making them too light.
+    things = 1 + plan.fresh.count(line => line.steps > 0)
+    if is_short and things > max_doses { fail Problem.too_many_ingredients(things) }
   }
 
   fail Problem.too_many_batches
@@ -143,12 +148,16 @@ fn in_batches(plant: Plant, order: Order, allowed: Allowed, batches: BatchNumber
     every line in result.all_lines() { line.is_well_placed(plant, order, result.batches) }
   }
 
-  starter = order.starter.map(
-    it => weigh(plant, allowed.starter, it.code, it.name, order.starter_weight(), batches)
-  )
+  in_recipe = order.starter_weight()
+  target = order.short_starter() else in_recipe
+  starter =
+    order.starter.map(it => weigh(plant, allowed.starter, it.code, it.name, target, batches))
+
+  // Rounding takes off less than a step, and only a shortage can take off more.
+  falls_short = starter is some(line) and in_recipe - line.weight() >= line.scale.step()
   var fresh = List<Line>()
   for at, item in order.ingredients {
-    fresh.push(fresh_line(plant, order, item, allowed.fresh[at], starter, batches))
+    fresh.push(fresh_line(plant, order, item, allowed.fresh[at], starter, falls_short, batches))
   }
 
   // Said apart from the ingredients' totals, this keeps the proof of `meets` short.
@@ -165,6 +174,7 @@ fn fresh_line(
   item: Ingredient,
   allowed: [Scale],
   starter: Line?,
+  falls_short: Bool,
   batches: BatchNumber,
 ) -> Line {
   proved require order.ingredients.has(item)
@@ -181,16 +191,29 @@ fn fresh_line(
   claim if succeeds { result.meets(order, item, starter) }
   claim if succeeds { result.is_well_placed(plant, order, batches) }
 
-  if starter is some(carrier) and item.is_all_in_starter() {
+  if starter is some(carrier) and item.is_all_in_starter() and not falls_short {
     proof order.rounds_starter(item, milligrams(starter), carrier.scale.step_g.units)
-    return Line { code: item.code, name: item.name, scale: carrier.scale, steps: 0 }
+    return unweighed(item, carrier)
   }
 
   starter_weight = starter?.weight() else 0
   weight = order.fresh_weight(item, starter_weight)
-  line = weigh(plant, allowed, item.code, item.name, weight, batches)
+  line = weigh(plant, allowed, item.code, item.name, weight, batches) catch problem {
+    // A top-up that's too light to weigh isn't missed, if it's within a step of the starter's.
+    if starter is some(carrier) and item.is_all_in_starter() and weight < carrier.scale.step() {
+      return unweighed(item, carrier)
+    }
+
+    fail problem
+  }
+
   proof order.rounds_fresh(item, weight, milligrams(line), starter_weight, line.scale.step_g.units)
   line
+}
+
+// The line of an ingredient that only comes in the starter.
+fn unweighed(item: Ingredient, starter: Line) -> Line {
+  Line { code: item.code, name: item.name, scale: starter.scale, steps: 0 }
 }
 
 // This rounds down, so the starter never brings more of an ingredient than the recipe has.

@@ -1,5 +1,6 @@
 import ./order { Ingredient, Percent, Starter }
 import ./samples { codes, dedicated_plant, sample_order, sample_plant }
+import ./sketches { having }
 import ./weights { Kilograms, Load }
 
 fn plain_order(dough_kg: Load, extras: [Percent]) -> Order {
@@ -122,4 +123,70 @@ test "a starter goes on the scale that lists it, even if that takes more batches
   // The other four things leave eight loads, and 70.63 kg takes nine in each of four batches.
   plan = make(plant, sample_order())
   expect plan.batches == 5 and doses(plan, 1).count(dose => dose.0 == 90 and dose.1 == 5) == 8
+}
+
+// 60 kg of starter has 22.222 kg of white flour, 11.111 kg of rye and 26.667 kg of water. That
+// leaves 226.318 kg, 1.969 kg and 156.468 kg to weigh.
+test "a short starter's rye is topped up, though the recipe has none outside it" {
+  plan = make(sample_plant(), having(sample_order(), 60_000_000))
+  expect plan.lines().map(line => line.weight())
+    == [60_000_000, 226_300_000, 1_969_000, 156_400_000, 5_232_000, 10_400]
+  expect doses(plan, 1)
+    == [(90, 2, 1000), (1, 1, 755), (2, 3, 657), (10, 1, 522), (20, 3, 1744), (30, 0, 35)]
+}
+
+test "a shortage that's lost in the starter's rounding tops nothing up" {
+  plant = sample_plant()
+  expect make(plant, having(sample_order(), 70_620_000)) == make(plant, sample_order())
+  expect doses(make(plant, having(sample_order(), 70_619_999)), 1).has((2, 0, 24))
+}
+
+// 100 kg of flour, in two batches. Its 40.04 kg of poolish has all 40 g of the yeast.
+fn poolish_order() -> Order {
+  Order {
+    product: "POOLISH",
+    dough_kg: 170.04,
+    starter: Starter { code: 9, name: "poolish" },
+    ingredients: [
+      Ingredient { code: 1, name: "flour", percent: 100, in_starter: 20, flour: true },
+      Ingredient { code: 2, name: "water", percent: 70, in_starter: 20 },
+      Ingredient { code: 3, name: "yeast", percent: 0.04, in_starter: 0.04 },
+    ],
+  }
+}
+
+test "yeast is topped up if it can be weighed, though less than a starter's step is missing" {
+  expect make(sample_plant(), having(poolish_order(), 30_000_000)).fresh[2].weight() == 10_000
+  expect make(sample_plant(), having(poolish_order(), 39_820_000)).fresh[2].weight() == 200
+}
+
+test "a top-up that's too light to weigh is left out, unless a starter's step is missing" {
+  expect make(sample_plant(), having(poolish_order(), 39_840_000)).fresh[2].steps == 0
+
+  // The poolish is weighed in steps of 20 g, and half of it has 20 g of yeast.
+  coarse = Plant { ..sample_plant(), hand_step_g: 50 }
+  expect make(coarse, having(poolish_order(), 20_040_000)).fresh[2].steps == 0
+  expect make(coarse, having(poolish_order(), 20_020_000)) fails :too_light("yeast", 2)
+}
+
+test "a top-up only goes on a scale that may take it" {
+  var plant = sample_plant()
+  plant.scales[2].barred = codes([2])
+
+  // The 1.96998 kg of rye is 19,699 hand steps, and the first batch gets the extra one.
+  expect doses(make(plant, having(sample_order(), 60_000_000)), 1).has((2, 0, 6567))
+}
+
+test "a top-up can be the 12th thing to dose, but not the 13th" {
+  var order = poolish_order()
+  for code in 10..18 {
+    order.ingredients.push(Ingredient { code, name: "extra", percent: 1 })
+  }
+
+  expect doses(make(sample_plant(), having(order, 30_000_000)), 1).size == 12
+
+  // In over 100 batches the yeast would be left out, and the rest would fit.
+  order.ingredients.push(Ingredient { code: 18, name: "extra", percent: 1 })
+  expect doses(make(sample_plant(), order), 1).size == 12
+  expect make(sample_plant(), having(order, 30_000_000)) fails :too_many_ingredients(13)
 }

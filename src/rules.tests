@@ -8,7 +8,7 @@ import ./order { Ingredient, Order, Percent, Starter }
 import ./plan
 import ./plant { Plant, Scale }
 import ./samples { sample_plant }
-import ./sketches { Fraction, OrderSketch, PlantSketch, starter_code }
+import ./sketches { Fraction, OrderSketch, PlantSketch, having, starter_code, starter_in_recipe }
 import ./weights { Kilograms }
 
 type Bowls = Int where 1 <= it <= 8
@@ -70,6 +70,12 @@ fn expect_even_batches(views: [View], code: Int, step: Int) {
   }
 }
 
+// The milligrams in the tub, if that's less than the recipe calls for.
+fn short_tub(order: Order) -> Int? {
+  have = try order.starter?.have_kg
+  if have.units < starter_in_recipe(order) { have.units } else { none }
+}
+
 // Weights are multiplied by the sums of the percentages, so that nothing is rounded.
 fn expect_totals_on_target(plant: Plant, order: Order, views: [View]) {
   dough = i128(order.dough_kg.units)
@@ -79,14 +85,24 @@ fn expect_totals_on_target(plant: Plant, order: Order, views: [View]) {
   expect starter.is_empty() == (starter_sum == 0)
   if starter.first() is some(load) {
     step = step_of(plant, load)
-    expect 0 <= dough * starter_sum - percent_sum * total(starter) < percent_sum * step
+    if short_tub(order) is some(have) {
+      expect 0 <= have - total(starter) < step
+    } else {
+      expect 0 <= dough * starter_sum - percent_sum * total(starter) < percent_sum * step
+    }
+
+    if order.starter?.have_kg is some(have) { expect total(starter) <= have.units }
     expect_even_batches(views, starter_code, step)
   }
 
   divisor = max(starter_sum, 1)
   for item in order.ingredients {
     fresh = weighings_of(views, item.code)
-    expect fresh.is_empty() == (item.in_starter == item.percent)
+    if item.in_starter < item.percent {
+      expect not fresh.is_empty()
+    } else if short_tub(order) is none {
+      expect fresh.is_empty()
+    }
 
     dosed = (divisor * total(fresh) + i128(total(starter)) * item.in_starter.units) * percent_sum
     target = divisor * dough * item.percent.units
@@ -96,8 +112,10 @@ fn expect_totals_on_target(plant: Plant, order: Order, views: [View]) {
   }
 }
 
-// The milligrams that the recipe calls for of the starter, or of an ingredient outside it.
+// The milligrams that we can use of the starter, or that the recipe has of an ingredient outside
+// it.
 fn fresh_target(order: Order, name: Str) -> F64 {
+  if name == "starter" and short_tub(order) is some(have) { return F64(have) }
   percent = match order.ingredients.first_where(item => item.name == name) {
     some(item) => F64(item.percent - item.in_starter)
     none => order.ingredients.sum(item => F64(item.in_starter))
@@ -108,6 +126,12 @@ fn fresh_target(order: Order, name: Str) -> F64 {
 
 fn expect_rules_kept(plant: Plant, order: Order) {
   planned = plan.make(plant, order) catch problem {
+    if problem is :too_many_ingredients(count) and short_tub(order) is not none {
+      expect 12 < count <= order.ingredients.size + 1
+      expect model.cards(plant, order) fails :too_many_things
+      return
+    }
+
     :too_light(name, batches) = problem else panic("these orders fit on cards")
     expect fresh_target(order, name) < F64(plant.hand_step_g.units * batches)
     expect model.cards(plant, order) fails :too_light(name)
@@ -122,6 +146,16 @@ fn expect_rules_kept(plant: Plant, order: Order) {
 
 test "the cards keep every rule" (plant: PlantSketch, order: OrderSketch) {
   expect_rules_kept(plant.build(), order.build())
+}
+
+test "the cards keep every rule when the tub is short" (
+  plant: PlantSketch,
+  sketch: OrderSketch,
+  part: Fraction,
+) {
+  order = sketch.recipe()
+  needed = starter_in_recipe(order)
+  expect_rules_kept(plant.build(), having(order, max(each(needed * part / 1001, needed - 1), 1)))
 }
 
 test "the cards keep every rule for an exact number of bowls, or a milligram off" (

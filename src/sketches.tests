@@ -50,12 +50,16 @@ pub type PlantSketch {
   has_lists: Bool,
 }
 
+// What's in the tub: thousandths of what the recipe calls for, a few grams less, or no less.
+type Tub = part(Fraction) | grams_short(u8) | milligrams_spare(u8)
+
 // The main flour is what the other flours leave of 100 percent.
 pub type OrderSketch {
   dough: Fraction,
   prefermented: Sixteenths?,
   flours: FlourSketches,
   parts: PartSketches,
+  tub: Tub?,
 }
 
 pub const starter_code = 99
@@ -115,7 +119,33 @@ fn add(
   })
 }
 
+// The milligrams of starter that an order's recipe calls for, rounded down.
+pub fn starter_in_recipe(order: Order) -> Int {
+  fermented = i128(order.ingredients.sum(item => item.in_starter.units))
+  Int(fermented * order.dough_kg.units / order.ingredients.sum(item => item.percent.units))
+}
+
+// Returns the order with this many milligrams in its tub, if it has a starter.
+pub fn having(order: Order, milligrams: Int) -> Order {
+  starter = order.starter.map(it => Starter { ..it, have_kg: Kilograms.units(milligrams) })
+  Order { ..order, starter }
+}
+
 pub fn OrderSketch.build(self) -> Order {
+  order = @recipe()
+  tub = @tub else return order
+  needed = starter_in_recipe(order)
+  have = match tub {
+    :part(thousandths) => needed * thousandths / 1000
+    :grams_short(grams) => needed - 1000 * Int(grams) - 1
+    :milligrams_spare(spare) => needed + spare
+  }
+
+  having(order, max(have, 1))
+}
+
+// The order with no `have_kg`.
+pub fn OrderSketch.recipe(self) -> Order {
   var ingredients = List<Ingredient>()
   add(
     edit ingredients,
