@@ -255,6 +255,242 @@ test "a batch that's too light exits with 1, and saves nothing" with scenarios {
   })
 }
 
+// An order whose starter has only flour and water, and a `have_kg`.
+fn tub_order(dough_kg: Str, have_kg: Str, name: Str = "levain") -> Text {
+  """
+    \{"product": "WHITE", "dough_kg": {dough_kg},
+      "starter": \{"code": 90, "name": "{name}", "have_kg": {have_kg}}, "ingredients": [
+      \{"code": 1, "name": "white flour", "flour": true, "percent": 100, "in_starter": 15},
+      \{"code": 10, "name": "water", "percent": 70, "in_starter": 12},
+      \{"code": 20, "name": "salt", "percent": 2}]}
+    """
+}
+
+test "a short starter is made up with fresh flour and water, and the sheet says so" with scenarios {
+  with_tool(() => {
+    write_file("order", tub_order("450", "60"))
+    expect run_command("plant order -o cards") == CommandResult {
+      stdout: """
+        WHITE: 449.832 kg of dough in 3 batches
+        Short of levain: 60 kg instead of 70.64 kg
+
+        Batch 1: 150.044 kg
+          levain       mid       20 kg
+          white flour  silo    76.1 kg
+          water        silo    52.2 kg
+          salt         micro  1.744 kg
+
+        Batch 2: 149.944 kg
+          levain       mid       20 kg
+          white flour  silo    76.1 kg
+          water        silo    52.1 kg
+          salt         micro  1.744 kg
+
+        Batch 3: 149.844 kg
+          levain       mid       20 kg
+          white flour  silo      76 kg
+          water        silo    52.1 kg
+          salt         micro  1.744 kg
+
+        Whole order       fresh  in starter       total      target
+          white flour  228.2 kg   33.333 kg  261.533 kg  261.628 kg
+          water        156.4 kg   26.667 kg  183.067 kg   183.14 kg
+          salt         5.232 kg           -    5.232 kg    5.233 kg
+
+        The old reader sees the same on both writers' cards.
+
+        """,
+    }
+
+    planned = plan.make(sample_plant(), json.decode_strict<Order>(tub_order("450", "60")))
+    expect read_file_bytes("cards")
+      == planned.card(1).pack() + planned.card(2).pack() + planned.card(3).pack()
+  })
+}
+
+test "exactly enough starter isn't short" with scenarios {
+  with_tool(() => {
+    write_file("order", tub_order("172", "27"))
+    expect run_command("plant order") == CommandResult {
+      stdout: """
+        WHITE: 172 kg of dough in 2 batches
+
+        Batches 1 to 2: 86 kg each
+          levain       mid    13.5 kg
+          white flour  silo   42.5 kg
+          water        mid      29 kg
+          salt         micro     1 kg
+
+        Whole order    fresh  in starter   total  target
+          white flour  85 kg       15 kg  100 kg  100 kg
+          water        58 kg       12 kg   70 kg   70 kg
+          salt          2 kg           -    2 kg    2 kg
+
+        The old reader sees the same on both writers' cards.
+
+        """,
+    }
+  })
+}
+
+test "a milligram less is short, and loses a step" with scenarios {
+  with_tool(() => {
+    write_file("order", tub_order("172", "26.999999"))
+    expect run_command("plant order") == CommandResult {
+      stdout: """
+        WHITE: 171.98 kg of dough in 2 batches
+        Short of levain: 26.98 kg instead of 27 kg
+
+        Batch 1: 86 kg
+          levain       mid    13.5 kg
+          white flour  silo   42.5 kg
+          water        mid      29 kg
+          salt         micro     1 kg
+
+        Batch 2: 85.98 kg
+          levain       mid    13.48 kg
+          white flour  silo    42.5 kg
+          water        mid       29 kg
+          salt         micro      1 kg
+
+        Whole order    fresh  in starter      total  target
+          white flour  85 kg   14.989 kg  99.989 kg  100 kg
+          water        58 kg   11.991 kg  69.991 kg   70 kg
+          salt          2 kg           -       2 kg    2 kg
+
+        The old reader sees the same on both writers' cards.
+
+        """,
+    }
+  })
+}
+
+test "starter to spare stays in the tub" with scenarios {
+  with_tool(() => {
+    write_file("order", tub_order("450", "500"))
+    expect run_command("plant order") == CommandResult {
+      stdout: """
+        WHITE: 449.852 kg of dough in 3 batches
+
+        Batches 1 to 2: 149.984 kg each
+          levain       mid    23.54 kg
+          white flour  silo    74.1 kg
+          water        silo    50.6 kg
+          salt         micro  1.744 kg
+
+        Batch 3: 149.884 kg
+          levain       mid    23.54 kg
+          white flour  silo    74.1 kg
+          water        silo    50.5 kg
+          salt         micro  1.744 kg
+
+        Whole order       fresh  in starter       total      target
+          white flour  222.3 kg   39.233 kg  261.533 kg  261.628 kg
+          water        151.7 kg   31.387 kg  183.087 kg   183.14 kg
+          salt         5.232 kg           -    5.232 kg    5.233 kg
+
+        The old reader sees the same on both writers' cards.
+
+        """,
+    }
+  })
+}
+
+test "the line about a shortage has the starter's name and its doses' sum" with scenarios {
+  with_tool(() => {
+    write_file("plant", dedicated_json)
+    write_file("order", tub_order("450", "40.019", "sponge"))
+    expect run_command("plant order --by-scale") == CommandResult {
+      stdout: """
+        WHITE: 449.982 kg of dough in 3 batches
+        Short of sponge: 40 kg instead of 70.64 kg
+
+        Batch 1: 150.034 kg
+          sponge       mid          13.34 kg
+          white flour  silo          79.8 kg
+          water        water meter   27.6 kg
+          water        water meter  27.55 kg
+          salt         micro        1.744 kg
+
+        Batch 2: 149.984 kg
+          sponge       mid          13.34 kg
+          white flour  silo          79.8 kg
+          water        water meter  27.55 kg
+          water        water meter  27.55 kg
+          salt         micro        1.744 kg
+
+        Batch 3: 149.964 kg
+          sponge       mid          13.32 kg
+          white flour  silo          79.8 kg
+          water        water meter  27.55 kg
+          water        water meter  27.55 kg
+          salt         micro        1.744 kg
+
+        Whole order        fresh  in starter       total      target
+          white flour   239.4 kg   22.222 kg  261.622 kg  261.628 kg
+          water        165.35 kg   17.778 kg  183.128 kg   183.14 kg
+          salt          5.232 kg           -    5.232 kg    5.233 kg
+
+        By scale
+          silo         white flour   239.4 kg
+          water meter  water        165.35 kg
+          mid          sponge           40 kg
+          micro        salt          5.232 kg
+
+        The old reader sees the same on both writers' cards.
+
+        """,
+    }
+  })
+}
+
+test "the starter's scale is chosen for what's in the tub" with scenarios {
+  with_tool(() => {
+    write_file("order", tub_order("100", "0.7505"))
+    expect run_command("plant order") == CommandResult {
+      stdout: """
+        WHITE: 99.912 kg of dough in 1 batch
+        Short of levain: 750 g instead of 15.698 kg
+
+        Batch 1: 99.912 kg
+          levain       micro     750 g
+          white flour  silo    57.7 kg
+          water        silo    40.3 kg
+          salt         micro  1.162 kg
+
+        Whole order       fresh  in starter      total     target
+          white flour   57.7 kg   416.666 g  58.117 kg   58.14 kg
+          water         40.3 kg   333.333 g  40.633 kg  40.698 kg
+          salt         1.162 kg           -   1.162 kg   1.163 kg
+
+        The old reader sees the same on both writers' cards.
+
+        """,
+    }
+  })
+}
+
+test "a tub with too little to weigh exits with 1, and an empty one with 2" with scenarios {
+  with_tool(() => {
+    write_file("order", tub_order("450", "0.0002"))
+    expect run_command("plant order")
+      == refused(1, "in 3 batches, a dose of levain is less than one hand step")
+
+    write_file("order", tub_order("450", "0"))
+    expect run_command("plant order")
+      == refused(2, "order: starter.have_kg: must be above 0, and at most 1000000")
+  })
+}
+
+test "a top-up by hand counts against hand_max_kg" with scenarios {
+  with_tool(() => {
+    write_file("plant", edited(dedicated_json, `"hand_max_kg": 7`, `"hand_max_kg": 0.004`))
+    expect run_command("plant order").exit_code == 0
+    expect run_edited(`"levain"`, `"levain", "have_kg": 70.5`)
+      == refused(1, "a batch has 8.5 g of rye flour by hand, but hand_max_kg is 4 g")
+  })
+}
+
 test "bad input exits with 2" with scenarios {
   with_tool(() => {
     expect run_command("plant x") == refused(2, "x: no such file or folder")

@@ -10,7 +10,8 @@ import ./weights { show, show_rounded }
 pub fn text(plant: Plant, order: Order, plan: Plan, deck: Deck, by_scale: Bool = false) -> Text {
   dough = deck.views.sum(weight_of)
   batches = plan.batches.with_noun("batch", "batches")
-  var sections: List<Text> = ["{order.product}: {show(dough)} of dough in {batches}\n"]
+  title = "{order.product}: {show(dough)} of dough in {batches}\n"
+  var sections: List<Text> = [title + shortage(order, plan)]
   for alike in deck.views.chunks_by(view => view.weighings) {
     sections.push(heading(alike) + doses(plan, alike[0].weighings))
   }
@@ -19,6 +20,17 @@ pub fn text(plant: Plant, order: Order, plan: Plan, deck: Deck, by_scale: Bool =
   if by_scale { sections.push(scale_totals(plant, plan)) }
   sections.push("The old reader sees the same on both writers' cards.\n")
   sections.join("\n")
+}
+
+// Dough that's short of starter rises more slowly, so the baker gets a line about it.
+fn shortage(order: Order, plan: Plan) -> Text {
+  starter = plan.starter else return ""
+  if order.short_starter() is none { return "" }
+  dosed = show(starter.weight())
+  line = "Short of {starter.name}: {dosed} instead of {show_rounded(order.starter_weight())}"
+
+  // As a table, it gets the same care over control characters as every other line with a name.
+  unicode.format_table([[line]], [:left])
 }
 
 fn weight_of(view: View) -> Int { view.weighings.sum(weighing => weighing.milligrams) }

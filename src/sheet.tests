@@ -1,8 +1,8 @@
 import ./deck as decks
 import ./order { Ingredient }
 import ./plan as planning
-import ./samples { order_sheet, sample_order, sample_plant }
-import ./sketches { OrderSketch, PlantSketch, starter_code }
+import ./samples { edited, order_sheet, sample_order, sample_plant }
+import ./sketches { OrderSketch, PlantSketch, having, starter_code, starter_in_recipe }
 import ./weights { Grams, Kilograms }
 
 fn sheet_for(order: Order) -> Text {
@@ -17,6 +17,25 @@ test "a name can't put control characters on the sheet" {
   order.ingredients[3].name = "salt\n\u{1b}[2J"
   expect sheet_for(order).lines().size == sheet_for(sample_order()).lines().size
   expect not sheet_for(order).contains("\u{1b}")
+}
+
+test "nor can the name of a starter that's short" {
+  var order = having(sample_order(), 60_000_000)
+  if edit order.starter is some(starter) { starter.name = "le\nvain\u{1b}" }
+  expect sheet_for(order).lines()[1]
+    == "Short of le\u{fffd}vain\u{fffd}: 60 kg instead of 70.638 kg"
+}
+
+test "a shortage is shown even if the doses are those of a full tub" {
+  expect sheet_for(having(sample_order(), 70_637_891))
+    == edited(order_sheet, "batches\n", "batches\nShort of levain: 70.62 kg instead of 70.638 kg\n")
+}
+
+test "a shortage gives the doses exactly, and rounds only the recipe's weight" {
+  plant = Plant { ..sample_plant(), scales: [], bowl_kg: 20 }
+  order = having(sample_order(), 60_000_199)
+  plan = planning.make(plant, order)
+  expect shortage(order, plan) == "Short of levain: 60.0001 kg instead of 70.638 kg\n"
 }
 
 test "a sheet with no starter, and two loads of flour in its one batch" {
@@ -105,6 +124,17 @@ test "a baker reads the cards' doses and totals on the sheet" (
 
   dosed = deck.views.flat_map(view => view.weighings)
   starter = i128(dosed.filter(it => it.ingredient == starter_code).sum(it => it.milligrams))
+  top = sections[0].lines()
+  if order.starter?.have_kg is some(have) and have.units < starter_in_recipe(order) {
+    [_, warning] = top else panic("no line about the shortage")
+    weights = warning.strip_prefix("Short of starter: ") else panic("not a shortage")
+    (in_doses, some(in_recipe)) = weights.cut_text(" instead of ") else panic("not two weights")
+    expect read_weight(in_doses) == starter
+    expect_total(in_recipe, starter_in_recipe(order))
+  } else {
+    expect top.size == 1
+  }
+
   percent_sum = order.ingredients.sum(item => item.percent.units)
   starter_sum = order.ingredients.sum(item => item.in_starter.units)
   rows = sections[sections.size - 2].lines()[1..]
@@ -151,6 +181,23 @@ test "the table by scale adds up the cards' doses, and changes nothing else on t
     [scale, name, weight] = cells(row) else panic("not a scale's row")
     read_dose("{name}  {scale}  {weight}")
   }) == expected
+}
+
+test "an order with enough starter gets the same answers as one that doesn't say" (
+  plant_sketch: PlantSketch,
+  order_sketch: OrderSketch,
+) {
+  plant = plant_sketch.build()
+  order = order_sketch.recipe()
+  stocked = having(order, max(starter_in_recipe(order), 1) + each(0, 1, 1_000_000_000))
+  plan = planning.make(plant, order) catch :too_light(name, batches) {
+    expect planning.make(plant, stocked) fails :too_light(name, batches)
+    return
+  }
+
+  expect planning.make(plant, stocked) == plan
+  deck = decks.write(plant, plan)
+  expect text(plant, stocked, plan, deck, true) == text(plant, order, plan, deck, true)
 }
 
 test "scales that share a name keep their own places in the table by scale" {
