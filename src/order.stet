@@ -108,6 +108,15 @@ pub spec fn Order.is_starter_on_target(self, starter: Int, step: Int) -> Bool {
 pub fn Order.dough_parts(self) -> Int { @ingredients.sum(item => item.percent.units) }
 pub fn Order.starter_parts(self) -> Int { @ingredients.sum(item => item.in_starter.units) }
 
+// Both sums, so that they needn't be added up again for each of thousands of ingredients.
+pub data Parts { dough: Int, starter: Int }
+
+pub fn Order.parts(self) -> Parts { Parts { dough: @dough_parts(), starter: @starter_parts() } }
+
+pub spec fn Parts.are_of(self, order: Order) -> Bool {
+  @dough == order.dough_percent() and @starter == order.starter_percent()
+}
+
 // The starter that the whole order calls for, rounded down.
 pub fn Order.starter_weight(self) -> Milligrams {
   claim result == @starter_needed()
@@ -138,14 +147,21 @@ pub fn Order.weight_in_starter(self, ingredient: Ingredient, starter: Int) -> In
 // What's left of an ingredient to weigh, rounded down, once this much starter is in the order. It
 // takes the starter as it's dosed and not as it's called for, or the rounding of a coarse starter
 // scale would throw off the water by many of a finer scale's steps.
-pub fn Order.fresh_weight(self, ingredient: Ingredient, starter: Milligrams) -> Milligrams {
-  require @ingredients.has(ingredient) and starter <= @starter_weight()
+pub fn Order.fresh_weight(
+  self,
+  parts: Parts,
+  ingredient: Ingredient,
+  starter: Milligrams,
+) -> Milligrams {
+  proved require parts.are_of(self)
+    and @ingredients.has(ingredient)
+    and starter <= @starter_needed()
   claim result == @fresh_needed(ingredient, starter)
   claim result >= @fresh_in_recipe(ingredient)
   claim @is_on_target(ingredient, result, starter, 1)
 
-  dough_parts = i128(@dough_parts())
-  starter_parts = i128(max(@starter_parts(), 1))  // With no starter, any divisor will do.
+  dough_parts = i128(parts.dough)
+  starter_parts = i128(max(parts.starter, 1))  // With no starter, any divisor will do.
 
   // Both are in milligrams times `dough_parts * starter_parts`, so that nothing is rounded yet.
   target = starter_parts * @dough_kg.units * ingredient.percent.units

@@ -6,7 +6,7 @@ const kilogram = 1_000_000
 fn round_order() -> Order { Order { ..sample_order(), dough_kg: 172.004 } }
 
 fn fresh_weights(order: Order, starter: Milligrams) -> List<Int> {
-  order.ingredients.map(ingredient => Int(order.fresh_weight(ingredient, starter)))
+  order.ingredients.map(ingredient => Int(order.fresh_weight(order.parts(), ingredient, starter)))
 }
 
 fn with_tub(have_kg: Str) -> Order {

@@ -2,7 +2,7 @@
 part plan_terms
 
 import ./card { BatchNumber, Card, Dose, IngredientCode, Product, max_batches, max_doses }
-import ./order { Ingredient, Order }
+import ./order { Ingredient, Order, Parts }
 import ./plant { Plant, Scale }
 import ./shares
 import ./weights { Milligrams }
@@ -155,9 +155,12 @@ fn in_batches(plant: Plant, order: Order, allowed: Allowed, batches: BatchNumber
 
   // Rounding takes off less than a step, and only a shortage can take off more.
   falls_short = starter is some(line) and in_recipe - line.weight() >= line.scale.step()
+  parts = order.parts()
   var fresh = List<Line>()
   for at, item in order.ingredients {
-    fresh.push(fresh_line(plant, order, item, allowed.fresh[at], starter, falls_short, batches))
+    fresh.push(
+      fresh_line(plant, order, parts, item, allowed.fresh[at], starter, falls_short, batches)
+    )
   }
 
   // Said apart from the ingredients' totals, this keeps the proof of `meets` short.
@@ -171,13 +174,14 @@ fn in_batches(plant: Plant, order: Order, allowed: Allowed, batches: BatchNumber
 fn fresh_line(
   plant: Plant,
   order: Order,
+  parts: Parts,
   item: Ingredient,
   allowed: [Scale],
   starter: Line?,
   falls_short: Bool,
   batches: BatchNumber,
 ) -> Line {
-  proved require order.ingredients.has(item)
+  proved require parts.are_of(order) and order.ingredients.has(item)
   proved require allowed == plant.allowed_scales(order, item.code)
   proved require starter?.code == order.starter?.code
   proved require if starter is some(line) { line.is_rounded_from(order.starter_needed()) }
@@ -197,7 +201,7 @@ fn fresh_line(
   }
 
   starter_weight = starter?.weight() else 0
-  weight = order.fresh_weight(item, starter_weight)
+  weight = order.fresh_weight(parts, item, starter_weight)
   line = weigh(plant, allowed, item.code, item.name, weight, batches) catch problem {
     // A top-up that's too light to weigh isn't missed, if it's within a step of the starter's.
     if starter is some(carrier) and item.is_all_in_starter() and weight < carrier.scale.step() {

@@ -54,3 +54,28 @@ large_order 11 > order
 [ "$(wc -c < cards)" -eq $((65535 * 64)) ]
 [ "$(grep -cxF '  scale 15  extra  6553.5 kg' sheet)" -eq 11 ]
 grep -xF '  by hand   flour  655350 kg' sheet
+
+# Prints an order with the most ingredients, all but the flour wholly in the starter, and $1 kg in
+# the tub. Its recipe calls for 68,037.239 kg, with 654 g of each trace.
+traces_order() {
+  printf '{"product": "TRACES", "dough_kg": 656295, "ingredients": ['
+  for code in $(seq 4093); do
+    printf '{"code": %d, "name": "trace", "percent": 0.0001, "in_starter": 0.0001},' "$code"
+  done
+  printf '{"code": 4094, "name": "flour", "percent": 100, "in_starter": 10, "flour": true}],'
+  printf '"starter": {"code": 4095, "name": "levain", "have_kg": %s}}' "$1"
+}
+
+# A little short, in tens of thousands of batches, so every top-up is too light and is left out.
+# It takes 59,185 for the flour's 29,414,676 steps of 20 g to come to 497 a batch, which just fits.
+traces_order 68000 > order
+"$PROGRAM" small_bowl order --out cards > sheet
+grep -xF 'Short of levain: 68000 kg instead of 68037.239 kg' sheet
+[ "$(wc -c < cards)" -eq $((59185 * 64)) ]
+
+# In one bowl, every top-up can be weighed, and they're too many for a card.
+sed 's/"bowl_kg": 160/"bowl_kg": 1000000/' "$examples/plant.json" > large_bowl
+code=0
+"$PROGRAM" large_bowl order 2> errors || code=$?
+[ "$code" -eq 1 ]
+grep -F '4095 ingredients have to be dosed, but a card has 12 dosing steps' errors
