@@ -74,7 +74,11 @@ pub fn make(plant: Plant, order: Order) -> Plan {
   }
 
   // An order is only refused for a reason that's true.
-  claim (fails :too_many_ingredients(_)) == (order.dosed_count() > 12)
+  claim if order.dosed_count() > 12 { fails :too_many_ingredients(_) }
+  claim if fails :too_many_ingredients(_) {
+    order.dosed_count() > 12 or has_too_many_top_ups(plant, order)
+  }
+
   claim if fails :too_many_batches { needs_at_least(plant, order, 65_536) }
   claim if fails :too_light(name, batches) {
     needs_at_least(plant, order, batches) and has_trace(plant, order, name, batches)
@@ -95,7 +99,10 @@ pub fn make(plant: Plant, order: Order) -> Plan {
 
     // Top-ups take dosing steps too, and more batches would only help by making them too light.
     things = 1 + plan.fresh.count(line => line.steps > 0)
-    if is_short and things > max_doses { fail Problem.too_many_ingredients(things) }
+    if is_short and things > max_doses {
+      prove is_crowded_in(plant, order, batches)
+      fail Problem.too_many_ingredients(things)
+    }
   }
 
   fail Problem.too_many_batches
@@ -184,7 +191,10 @@ fn fresh_line(
   proved require parts.are_of(order) and order.ingredients.has(item)
   proved require allowed == plant.allowed_scales(order, item.code)
   proved require starter?.code == order.starter?.code
-  proved require if starter is some(line) { line.is_rounded_from(order.starter_needed()) }
+  proved require if starter is some(line) {
+    line.weighs_starter(plant, order, batches) and falls_short == line.falls_short(order)
+  }
+
   claim if fails problem {
     problem is :too_light(name, count)
       and count == batches

@@ -114,6 +114,19 @@ spec fn needs_at_least(plant: Plant, order: Order, batches: Int) -> Bool {
   }
 }
 
+// Whether a shortage leaves over 12 things to dose, in as many batches as the order needs at least.
+spec fn has_too_many_top_ups(plant: Plant, order: Order) -> Bool {
+  order.lacks_starter() and any batches: BatchNumber { is_crowded_in(plant, order, batches) }
+}
+
+spec fn is_crowded_in(plant: Plant, order: Order, batches: BatchNumber) -> Bool {
+  batches >= bowls_needed(plant, order)
+    and needs_at_least(plant, order, batches)
+    and allowed_for(plant, order) returns _
+    and in_batches(plant, order, allowed_for(plant, order), batches) returns plan
+    and 1 + plan.fresh.count(line => line.steps > 0) > 12
+}
+
 // Whether each batch's part of a weight is too light for every allowed scale, and less than a hand
 // step.
 spec fn is_unweighable(plant: Plant, allowed: [Scale], weight: Int, batches: Int) -> Bool {
@@ -121,26 +134,70 @@ spec fn is_unweighable(plant: Plant, allowed: [Scale], weight: Int, batches: Int
     and every scale in allowed { weight < scale.min_kg.units * batches }
 }
 
-// Whether the recipe has too little to weigh of the starter or the fresh ingredient of this name.
+// Whether there's too little to weigh of the starter, the fresh ingredient or the top-up of this
+// name.
 spec fn has_trace(plant: Plant, order: Order, name: Str, batches: Int) -> Bool {
   (order.starter is some(starter)
       and starter.name == name
       and is_unweighable(
         plant,
         plant.allowed_scales(order, starter.code),
-        order.starter_needed(),
+        order.starter_to_dose(),
         batches,
       ))
     or any item in order.ingredients {
       item.name == name
-        and item.in_starter < item.percent
-        and is_unweighable(
-          plant,
-          plant.allowed_scales(order, item.code),
-          order.fresh_in_recipe(item),
-          batches,
-        )
+        and if item.in_starter < item.percent {
+          is_unweighable(
+            plant,
+            plant.allowed_scales(order, item.code),
+            order.fresh_in_recipe(item),
+            batches,
+          )
+        } else {
+          order.lacks_starter() and any starter: Line {
+            starter.weighs_starter(plant, order, batches)
+              and starter.needs_top_up(plant, order, item, batches)
+              and starter.leaves_trace(plant, order, item, batches)
+          }
+        }
     }
+}
+
+// Whether it's the starter, or all that we have of it, in whole steps of the best scale.
+spec fn Line.weighs_starter(self, plant: Plant, order: Order, batches: Int) -> Bool {
+  order.starter?.code == @code
+    and @weighs(plant, plant.allowed_scales(order, @code), order.starter_to_dose(), batches)
+}
+
+// Whether this starter is a step or more under the recipe's weight.
+spec fn Line.falls_short(self, order: Order) -> Bool {
+  milligrams(self) + @scale.step_g.units <= order.starter_needed()
+}
+
+// Whether what this starter doesn't bring of an ingredient is too light to weigh.
+spec fn Line.leaves_trace(
+  self,
+  plant: Plant,
+  order: Order,
+  item: Ingredient,
+  batches: Int,
+) -> Bool {
+  missing = order.fresh_needed(item, milligrams(self))
+  is_unweighable(plant, plant.allowed_scales(order, item.code), missing, batches)
+}
+
+// Whether this starter leaves some of an ingredient that's all in it to be weighed fresh.
+spec fn Line.needs_top_up(
+  self,
+  plant: Plant,
+  order: Order,
+  item: Ingredient,
+  batches: Int,
+) -> Bool {
+  @falls_short(order)
+    and (order.fresh_needed(item, milligrams(self)) >= @scale.step_g.units
+      or not @leaves_trace(plant, order, item, batches))
 }
 
 pub spec fn Line.is_well_placed(self, plant: Plant, order: Order, batches: Int) -> Bool {
@@ -174,7 +231,9 @@ spec fn Line.tops_up(
   starter: Line?,
   batches: Int,
 ) -> Bool {
-  if item.in_starter == item.percent {
+  if item.in_starter == item.percent
+      and starter is some(carrier)
+      and not carrier.needs_top_up(plant, order, item, batches) {
     @steps == 0
   } else {
     @weighs(
@@ -187,13 +246,7 @@ spec fn Line.tops_up(
 }
 
 spec fn Plan.is_on_best_scales(self, plant: Plant, order: Order) -> Bool {
-  (@starter is not some(line)
-      or line.weighs(
-        plant,
-        plant.allowed_scales(order, line.code),
-        order.starter_needed(),
-        @batches,
-      ))
+  (@starter is not some(line) or line.weighs_starter(plant, order, @batches))
     and @fresh.size == order.ingredients.size
     and every at in 0..@fresh.size {
       @fresh[at].tops_up(plant, order, order.ingredients[at], @starter, @batches)

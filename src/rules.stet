@@ -11,19 +11,22 @@ import ./plan as planning { Line, Plan }
 import ./plant { Plant, Scale }
 
 pub spec fn are_kept(plant: Plant, order: Order, views: [View]) -> Bool {
-  views.size >= 1 and is_on_target(plant, order, views) and every at, view in views {
-    view.product == order.product
-      and view.number == at + 1
-      and view.batches == views.size
-      and fits_bowl(plant, view)
-      and fits_mixer(plant, view)
-      and keeps_limits(plant, view)
-      and every weighing in view.weighings {
-        is_ordered(order, weighing)
-          and is_by_hand_if_light(plant, order, views, weighing)
-          and is_on_allowed_scale(plant, order, weighing)
-      }
-  }
+  views.size >= 1
+    and is_on_target(plant, order, views)
+    and fits_tub(order, views)
+    and every at, view in views {
+      view.product == order.product
+        and view.number == at + 1
+        and view.batches == views.size
+        and fits_bowl(plant, view)
+        and fits_mixer(plant, view)
+        and keeps_limits(plant, view)
+        and every weighing in view.weighings {
+          is_ordered(order, weighing)
+            and is_by_hand_if_light(plant, order, views, weighing)
+            and is_on_allowed_scale(plant, order, weighing)
+        }
+    }
 }
 
 // Rule 1.
@@ -31,7 +34,8 @@ spec fn fits_bowl(plant: Plant, view: View) -> Bool {
   view.weighings.sum(weighing => weighing.milligrams) <= plant.bowl_kg.units
 }
 
-// Rules 2 and 3. A step is that of the scale that weighs it, or the starter's if it's all in there.
+// Rules 2 and 3. A step is that of the scale that weighs it, or the starter's if it all comes in
+// there.
 spec fn is_on_target(plant: Plant, order: Order, views: [View]) -> Bool {
   starter_code = order.starter?.code else 0
   starter = if order.starter is none { 0 } else { total(views, starter_code) }
@@ -40,7 +44,8 @@ spec fn is_on_target(plant: Plant, order: Order, views: [View]) -> Bool {
       and order.is_starter_on_target(starter, scale.step_g.units)
   })
     and every item in order.ingredients {
-      weighed_code = if item.in_starter == item.percent { starter_code } else { item.code }
+      is_inside = item.in_starter == item.percent and total(views, item.code) == 0
+      weighed_code = if is_inside { starter_code } else { item.code }
       any scale: Scale {
         is_weighed_on(plant, views, weighed_code, scale)
           and order.is_on_target(item, total(views, item.code), starter, scale.step_g.units)
@@ -61,11 +66,12 @@ spec fn has_scale(plant: Plant, scale: Scale) -> Bool {
   plant.is_by_hand(scale) or plant.scales.has(scale)
 }
 
-// Nothing is weighed but the starter and what it doesn't bring in full.
+// Nothing is weighed but the starter and what it doesn't bring in full, which may be any ingredient
+// if we're short of it.
 spec fn is_ordered(order: Order, weighing: Weighing) -> Bool {
   (order.starter is some(starter) and starter.code == weighing.ingredient)
     or any item in order.ingredients {
-      item.code == weighing.ingredient and item.in_starter < item.percent
+      item.code == weighing.ingredient and (item.in_starter < item.percent or order.lacks_starter())
     }
 }
 
@@ -117,6 +123,13 @@ spec fn keeps_limits(plant: Plant, view: View) -> Bool {
     and (plant.hand_max_kg is not some(most) or every weighing in view.weighings {
       weighing.scale != 0 or in_batch(view.weighings, weighing.ingredient) <= most.units
     })
+}
+
+// Rule 9, which is said without the starter's target, so that a slip in that can't hide a breach.
+spec fn fits_tub(order: Order, views: [View]) -> Bool {
+  order.starter is not some(starter)
+    or starter.have_kg is not some(have)
+    or total(views, starter.code) <= have.units
 }
 
 spec fn in_batch(weighings: [Weighing], code: Int) -> Int {

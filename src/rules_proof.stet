@@ -164,7 +164,7 @@ proof fn adds_shares(line: Line, batches: Int, views: [View]) {
 proof fn totals_are_on_target(plant: Plant, order: Order, plan: Plan, views: [View]) {
   require plan.is_made_for(plant, order) and are_usable(plant, plan.all_lines())
   require every line in plan.all_lines() { is_delivered(line, views) }
-  claim is_on_target(plant, order, views)
+  claim is_on_target(plant, order, views) and fits_tub(order, views)
 
   starter = planning.milligrams(plan.starter)
   starter_code = order.starter?.code else 0
@@ -175,7 +175,11 @@ proof fn totals_are_on_target(plant: Plant, order: Order, plan: Plan, views: [Vi
     is_weighed_on(
       plant,
       views,
-      if item.in_starter == item.percent { starter_code } else { item.code },
+      if item.in_starter == item.percent and total(views, item.code) == 0 {
+        starter_code
+      } else {
+        item.code
+      },
       line.scale,
     ) and order.is_on_target(item, total(views, item.code), starter, line.scale.step_g.units)
   } by {
