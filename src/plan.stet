@@ -99,10 +99,7 @@ pub fn make(plant: Plant, order: Order) -> Plan {
 
     // Top-ups take dosing steps too, and more batches would only help by making them too light.
     things = 1 + plan.fresh.count(line => line.steps > 0)
-    if is_short and things > max_doses {
-      prove is_crowded_in(plant, order, batches)
-      fail Problem.too_many_ingredients(things)
-    }
+    if is_short and things > max_doses { fail Problem.too_many_ingredients(things) }
   }
 
   fail Problem.too_many_batches
