@@ -68,13 +68,31 @@ how much of each ingredient is `in_starter`. That's also a percentage of the tot
 part of `percent`. So with 20% of a starter that's half water, flour and water each have
 `"in_starter": 10`.
 
+If the tub may hold less than the order calls for, give the starter a `have_kg`, a weight like
+`dough_kg`:
+
+    "starter": {"code": 90, "name": "levain", "have_kg": 60},
+
+With enough, nothing changes. With less, `have_kg` is the starter's target and the fresh doses grow,
+so `dough_kg` and each `percent` stay as ordered. Such dough rises more slowly, so the sheet says
+what's dosed and what the recipe calls for. With that line, the example order's sheet begins:
+
+    COUNTRY: 449.9114 kg of dough in 3 batches
+    Short of levain: 60 kg instead of 70.638 kg
+
+An ingredient that's all in the starter, like that order's rye, is then topped up with a fresh dose,
+which takes one of the card's dosing steps. [NOTES.md](NOTES.md) says when one is too slight to add.
+
 ## What's proved
 **Of any cards that are saved** ([src/rules.stet](src/rules.stet)), for the plant and the order that
 were read:
 - No batch weighs more than the bowl holds.
+- Together they never call for more starter than `have_kg`.
 - Each ingredient's order total, counting what's weighed fresh and what's in the dosed starter once
-  each, is its target or less than one scale step under it. So is the starter's own total. For an
-  ingredient that's all in the starter, that's a step of the starter's scale. Nothing else is dosed.
+  each, is its target or less than one scale step under it. For an ingredient that only comes in the
+  starter, that's a step of the starter's scale. The same goes for the starter's own total, whose
+  target is `have_kg` if we're short. Nothing else is dosed, and with enough starter, nothing that's
+  all in it is weighed fresh.
 - Nothing is on a scale that may not take it. So no ingredient in a scale's `never` touches that
   scale, either fresh or in the starter.
 - An ingredient or the starter is added by hand exactly when its average weight in a batch is below
@@ -87,11 +105,15 @@ were read:
 **Of the plan:**
 - Each thing is on the best of the scales that may take it and that it's heavy enough for: one that
   lists it in `only`, then the one that needs the fewest loads, and then the finest.
+- An ingredient that's all in the starter is topped up exactly when the dosed starter is a step or
+  more under the recipe's weight, unless what's missing is both too light to weigh and less than
+  that step.
 - With those scales and even batches, no fewer batches would fit the bowl and a card, counting up
   from the order's weight divided by the bowl's. Other scales or uneven batches aren't considered.
-- An order gets no plan only if it has over 12 things to dose, if no count up to 65,535 fits, or if
-  in as many batches as it needs at least, the recipe has a dose that's too light for the hand and
-  for every scale that may take it.
+- An order gets no plan only if it has over 12 things to dose, or if no count up to 65,535 fits. Or
+  else, in as many batches as it needs at least, its top-ups make over 12 things, or there's a dose
+  that's too light for the hand and for every scale that may take it. That's one of the recipe's, a
+  short starter or a top-up.
 - A plan is refused for a limit exactly when one of its batches breaks one, and for the hand's if
   both are broken.
 
@@ -104,11 +126,12 @@ the planned doses on them. It's proved that no saved card skips that check. A ca
 doses and 65,535 steps in each, are also checked as it's made.
 
 **Only tested:** reading the files; that the cards do get saved, whole or not at all, and never in
-the same file as the sheet; the sheet and its table by scale; the exit codes and the messages,
+the same file as the sheet; the sheet, with its table by scale and its line about a shortage; that
+enough starter gives the very same answers as no `have_kg`; the exit codes and the messages,
 including which thing and weight a limit's message gives; that the limits don't change the plan; the
 C code; the checksum; which of two equally good scales is chosen; the order of a card's doses, and
 that an ingredient's loads are equal; and that the largest orders don't panic. Generated plants and
 orders try the rules on the cards' bytes through the old reader, and compare them with a
-[plain model's](src/model.tests). They include scales with lists, blends of flour, cards whose dosing
-steps run out, exact numbers of bowls, and limits that are met or missed by a milligram. Their sheets
-are read back, and compared with the cards.
+[plain model's](src/model.tests). They include scales with lists, blends of flour, cards whose
+dosing steps run out, exact numbers of bowls, and limits and tubs that are met or missed by a
+milligram. Their sheets are read back, and compared with the cards.
