@@ -88,15 +88,18 @@ which takes one of the card's dosing steps. [NOTES.md](NOTES.md) says when one i
 were read:
 - No batch weighs more than the bowl holds.
 - Together they never call for more starter than `have_kg`.
-- Each ingredient's order total, counting what's weighed fresh and what's in the dosed starter once
-  each, is its target or less than one scale step under it. For an ingredient that only comes in the
-  starter, that's a step of the starter's scale. The same goes for the starter's own total, whose
-  target is `have_kg` if we're short. Nothing else is dosed, and with enough starter, nothing that's
+- Each ingredient's order total is its target, or less than one scale step under it. That counts
+  what's weighed fresh and what's in the dosed starter, once each. If none is weighed fresh, the
+  step is that of the starter's scale, which can be more than the whole of a trace such as yeast.
+- The starter's own total is also its target, or less than one step under it. If we're short, the
+  target is `have_kg`.
+- Nothing is dosed but the order's ingredients and its starter. With enough starter, nothing that's
   all in it is weighed fresh.
 - Nothing is on a scale that may not take it. So no ingredient in a scale's `never` touches that
   scale, either fresh or in the starter.
-- An ingredient or the starter is added by hand exactly when its average weight in a batch is below
-  the least of every scale that may take it. Each load is within its scale's range.
+- An ingredient or the starter is added by hand exactly when its average dose in a batch is below
+  the least of every scale that may take it. An ingredient's dose is only what's weighed fresh.
+- Each load is within its scale's range.
 - No batch weighs less than `bowl_min_kg`, or has more than `hand_max_kg` of one thing added by hand.
 - The bytes that are handed over to be saved are the order's cards, each once and in order, with
   nothing else. Each is laid out as legacy/card.h says, and is the very card that was compared.
@@ -110,10 +113,12 @@ were read:
   that step.
 - With those scales and even batches, no fewer batches would fit the bowl and a card, counting up
   from the order's weight divided by the bowl's. Other scales or uneven batches aren't considered.
-- An order gets no plan only if it has over 12 things to dose, or if no count up to 65,535 fits. Or
-  else, in as many batches as it needs at least, its top-ups make over 12 things, or there's a dose
-  that's too light for the hand and for every scale that may take it. That's one of the recipe's, a
-  short starter or a top-up.
+- An order gets no plan only for one of these reasons:
+  - It has over 12 things to dose, counting top-ups.
+  - No count of batches up to 65,535 fits.
+  - A dose is too light for the hand and for every scale that may take it, and fewer batches
+    wouldn't fit. The proof judges a recipe's fresh dose before it grows to make up for missing
+    starter. It's only tested that a dose that has grown heavy enough is accepted.
 - A plan is refused for a limit exactly when one of its batches breaks one, and for the hand's if
   both are broken.
 
@@ -125,13 +130,19 @@ which runs in a sandbox.
 the planned doses on them. It's proved that no saved card skips that check. A card's limits, of 12
 doses and 65,535 steps in each, are also checked as it's made.
 
-**Only tested:** reading the files; that the cards do get saved, whole or not at all, and never in
-the same file as the sheet; the sheet, with its table by scale and its line about a shortage; that
-enough starter gives the very same answers as no `have_kg`; the exit codes and the messages,
-including which thing and weight a limit's message gives; that the limits don't change the plan; the
-C code; the checksum; which of two equally good scales is chosen; the order of a card's doses, and
-that an ingredient's loads are equal; and that the largest orders don't panic. Generated plants and
-orders try the rules on the cards' bytes through the old reader, and compare them with a
-[plain model's](src/model.tests). They include scales with lists, blends of flour, cards whose
-dosing steps run out, exact numbers of bowls, and limits and tubs that are met or missed by a
+**Only tested:**
+- Reading the files.
+- That the cards do get saved, whole or not at all, and never in the same file as the sheet.
+- The sheet, with its table by scale and its line about a shortage.
+- That enough starter gives the very same answers as no `have_kg`.
+- The exit codes and the messages, including which thing and weight a limit's message gives.
+- That the limits don't change the plan.
+- The C code, and the checksum.
+- Which of two equally good scales is chosen, the order of a card's doses, and that an ingredient's
+  loads are equal.
+- That the largest orders don't panic.
+
+Generated plants and orders try the rules on the cards' bytes through the old reader, and compare
+them with a [plain model's](src/model.tests). They include scales with lists, blends of flour, cards
+whose dosing steps run out, exact numbers of bowls, and limits and tubs that are met or missed by a
 milligram. Their sheets are read back, and compared with the cards.
