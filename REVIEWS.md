@@ -38,3 +38,58 @@ order is examples/country.json, except as given.
    and is left out. That's the fewest that fit, but NOTES.md also says that "batches aren't added to
    make one so light that it's left out". That only holds for a 13th thing to dose, and not for a
    13th load. Which is wanted?
+
+## 2027-01-06, at d1f4d9d: one small bug
+This review looked where the one above didn't, through the built program.
+- 2,000 bakery-sized orders in variants of the example plants, against a build of 3509262, from
+  before `have_kg`. With none, or exactly enough, the sheets, cards, messages and exit codes were the
+  same. With a shortage, shuffling the ingredients and the scales changed no dose.
+- Orders for an exact number of bowls, with a full card and a small shortage. That found the bug.
+- An order that's all starter, a plant with no scales, and very fine hand steps.
+- Numbers with exponents, hundreds of digits or quotes, or past 64 bits. Misspelled and repeated
+  `never`s, a byte-order mark, other encodings, deep nesting, and names that imitate the sheet.
+- Ways to write the arguments. `--out` as a hard link, a dangling link, a long name, and a named
+  pipe, which is refused with 3. Closed standard streams, and the program started through a link.
+- 150 runs sent a signal late in making 2 MB of cards. Each left the old file or all of the new.
+
+### Bug: an order that fits is refused for a 13th thing that it wouldn't dose
+It's rare, and no wrong card is saved.
+
+**Input:** examples/plant.json, and this order, which is 229 g short of starter.
+
+    {"product": "COUNTRY", "dough_kg": 640,
+     "starter": {"code": 90, "name": "levain", "have_kg": 97},
+     "ingredients": [
+      {"code": 1, "name": "white flour", "flour": true, "percent": 95, "in_starter": 10},
+      {"code": 2, "name": "rye flour", "flour": true, "percent": 5, "in_starter": 5},
+      {"code": 10, "name": "water", "percent": 70, "in_starter": 12},
+      {"code": 20, "name": "salt", "percent": 2},
+      {"code": 30, "name": "ascorbic acid", "percent": 0.004},
+      {"code": 31, "name": "yeast", "percent": 0.05, "in_starter": 0.05},
+      {"code": 50, "name": "a", "percent": 1}, {"code": 51, "name": "b", "percent": 1},
+      {"code": 52, "name": "c", "percent": 1}, {"code": 53, "name": "d", "percent": 1},
+      {"code": 54, "name": "e", "percent": 1}, {"code": 55, "name": "f", "percent": 1}]}
+
+**The right answer:** 639.9086 kg in 5 batches of 12 doses. NOTES.md says that an order takes the
+fewest batches that fit the bowl and a card, and one more if a leftover step would overfill the
+first. In 4 batches the first weighs 160.065 kg, so the bowl needs 5, with or without the yeast. In
+5, the yeast's top-up of 0.423 g is too light to weigh and less than the starter's step, so it's left
+out. The rule that "batches aren't added to make one so light that it's left out" doesn't apply,
+since the fifth is added for the bowl. That's how this differs from cases 4 and 5 above.
+
+**What it did:** it exited with 1: "13 ingredients have to be dosed, but a card has 12 dosing steps".
+Yet it makes those 5 batches in a smaller bowl (`bowl_kg` 159), or for a gram more dough (`dough_kg`
+640.001). The claim behind README.md's "It has over 12 things to dose" permits this refusal.
+
+### For the owner to decide
+The order is examples/country.json, except as given.
+
+6. **A finer hand step can multiply the batches, with exit 0 and no reason given.** A load by hand
+   is at most 65,535 hand steps, and each takes a dosing step. Add 6% of sesame (code 40), in
+   examples/dedicated.json. That takes 3 batches, or 4 with `hand_step_g` 0.01. With 0.001 it's
+   refused for `bowl_min_kg`, and without that limit it takes 34 batches of 13 kg in a 160 kg bowl.
+   Should the sheet say when it's the card, and not the bowl, that sets the count?
+7. **"Short of" can show more starter than the recipe's.** In examples/plant.json, give each scale
+   `"never": [90]`, and order 6.373 kg with `have_kg` 1.0003. The sheet says "Short of levain:
+   1.0003 kg instead of 1 kg". That follows the ticket, which rounds only the second weight, and it
+   takes a shortage of under half a gram.
