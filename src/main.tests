@@ -491,6 +491,127 @@ test "a top-up by hand counts against hand_max_kg" with scenarios {
   })
 }
 
+const poolish_json = """
+  \{"product": "POOLISH", "dough_kg": 450,
+    "starter": \{"code": 90, "name": "poolish", "have_kg": 25}, "ingredients": [
+    \{"code": 1, "name": "flour", "flour": true, "percent": 100, "in_starter": 10},
+    \{"code": 10, "name": "water", "percent": 70, "in_starter": 10},
+    \{"code": 31, "name": "yeast", "percent": 0.002, "in_starter": 0.002}]}
+  """
+
+test "the sheet warns of yeast that a short starter doesn't bring" with scenarios {
+  with_tool(() => {
+    write_file("plant", edited(plant_json, `"hand_step_g": 0.1`, `"hand_step_g": 1`))
+    write_file("order", poolish_json)
+    expect run_command("plant order") == CommandResult {
+      stdout: """
+        POOLISH: 449.9 kg of dough in 3 batches
+        Short of poolish: 25 kg instead of 52.946 kg
+        Low on yeast: 2.499 g instead of 5.294 g
+
+        Batches 1 to 2: 150.04 kg each
+          poolish  mid   8.34 kg
+          flour    silo  42.1 kg
+          flour    silo    42 kg
+          water    silo  57.6 kg
+
+        Batch 3: 149.82 kg
+          poolish  mid   8.32 kg
+          flour    silo    42 kg
+          flour    silo    42 kg
+          water    silo  57.5 kg
+
+        Whole order     fresh  in starter       total      target
+          flour      252.2 kg   12.499 kg  264.699 kg  264.703 kg
+          water      172.7 kg   12.499 kg  185.199 kg  185.292 kg
+          yeast             -     2.499 g     2.499 g     5.294 g
+
+        The old reader sees the same on both writers' cards.
+
+        """,
+    }
+  })
+}
+
+fn one_scale_plant(bowl_kg: Str, step_g: Str, min_kg: Str, max_kg: Str) -> Text {
+  """
+    \{"bowl_kg": {bowl_kg}, "hand_step_g": 0.1, "scales": [
+      \{"number": 1, "name": "big", "step_g": {step_g}, "min_kg": {min_kg}, "max_kg": {max_kg}}]}
+    """
+}
+
+test "the sheet warns of salt that's lost to a coarse scale" with scenarios {
+  with_tool(() => {
+    write_file("plant", one_scale_plant(bowl_kg: "160", step_g: "1000", min_kg: "1", max_kg: "100"))
+    write_file("order", edited(order_json, "450", "160"))
+    expect run_command("plant order") == CommandResult {
+      stdout: """
+        COUNTRY: 159.0037 kg of dough in 1 batch
+        Low on salt: 1 kg instead of 1.86 kg
+
+        Batch 1: 159.0037 kg
+          levain         big      25 kg
+          white flour    big      79 kg
+          water          big      54 kg
+          salt           big       1 kg
+          ascorbic acid  by hand  3.7 g
+
+        Whole order      fresh  in starter      total     target
+          white flour    79 kg    9.259 kg  88.259 kg   88.37 kg
+          rye flour          -     4.63 kg    4.63 kg   4.651 kg
+          water          54 kg   11.111 kg  65.111 kg  65.115 kg
+          salt            1 kg           -       1 kg    1.86 kg
+          ascorbic acid  3.7 g           -      3.7 g     3.72 g
+
+        The old reader sees the same on both writers' cards.
+
+        """,
+    }
+  })
+}
+
+const edge_json = """
+  \{"product": "EDGE", "dough_kg": 170.001,
+    "starter": \{"code": 90, "name": "levain"}, "ingredients": [
+    \{"code": 1, "name": "flour", "flour": true, "percent": 100, "in_starter": 0.8},
+    \{"code": 10, "name": "water", "percent": 66, "in_starter": 0.8},
+    \{"code": 20, "name": "salt", "percent": 2},
+    \{"code": 21, "name": "sugar", "percent": 2.001}]}
+  """
+
+test "a low starter comes first, and exactly nine tenths isn't low" with scenarios {
+  with_tool(() => {
+    write_file(
+      "plant",
+      one_scale_plant(bowl_kg: "200", step_g: "900", min_kg: "0.9", max_kg: "180"),
+    )
+    write_file("order", edge_json)
+    expect run_command("plant order") == CommandResult {
+      stdout: """
+        EDGE: 168.3 kg of dough in 1 batch
+        Low on levain: 900 g instead of 1.6 kg
+        Low on sugar: 1.8 kg instead of 2.001 kg
+
+        Batch 1: 168.3 kg
+          levain  big    900 g
+          flour   big    99 kg
+          water   big  64.8 kg
+          salt    big   1.8 kg
+          sugar   big   1.8 kg
+
+        Whole order    fresh  in starter     total    target
+          flour        99 kg       450 g  99.45 kg    100 kg
+          water      64.8 kg       450 g  65.25 kg     66 kg
+          salt        1.8 kg           -    1.8 kg      2 kg
+          sugar       1.8 kg           -    1.8 kg  2.001 kg
+
+        The old reader sees the same on both writers' cards.
+
+        """,
+    }
+  })
+}
+
 test "bad input exits with 2" with scenarios {
   with_tool(() => {
     expect run_command("plant x") == refused(2, "x: no such file or folder")
