@@ -2,7 +2,7 @@ import ./deck as decks
 import ./order { Ingredient }
 import ./plan as planning
 import ./samples { edited, order_sheet, sample_order, sample_plant }
-import ./sketches { OrderSketch, PlantSketch, having, starter_code, starter_in_recipe }
+import ./sketches { Fraction, OrderSketch, PlantSketch, having, starter_code, starter_in_recipe }
 import ./weights { Grams, Kilograms }
 
 fn sheet_for(order: Order) -> Text {
@@ -110,6 +110,42 @@ fn expect_total(printed: Str, exact: i128) {
   expect (exact - read_weight(printed)).abs() <= if exact < 1_000_000 { 0 } else { 500 }
 }
 
+fn on_cards(views: [View], code: Int) -> Int {
+  views.sum(view => view.weighings.filter(it => it.ingredient == code).sum(it => it.milligrams))
+}
+
+// Under its first line, the sheet has to warn of just what the cards are short of or low on.
+fn expect_warnings(order: Order, views: [View], sheet: Str) {
+  var warnings = sheet.split_text("\n\n")[0].lines()[1..].map(line => "{line}")
+  starter = on_cards(views, starter_code)
+  recipe = starter_in_recipe(order)
+  var judged = List<(Text, Int, Int)>()
+  if order.starter?.have_kg is some(have) and have.units < recipe {
+    weights = warnings[0].strip_prefix("Short of starter: ") else panic("not a shortage")
+    (in_doses, some(in_recipe)) = weights.cut_text(" instead of ") else panic("not two weights")
+    expect read_weight(in_doses) == starter
+    expect_total(in_recipe, recipe)
+    _ = warnings.remove(0)
+  } else {
+    judged.push(("starter", starter, recipe))
+  }
+
+  percent_sum = order.ingredients.sum(item => item.percent.units)
+  starter_sum = order.ingredients.sum(item => item.in_starter.units)
+  for item in order.ingredients {
+    brought = Int(i128(starter) * item.in_starter.units / max(starter_sum, 1))
+    target = Int(i128(order.dough_kg.units) * item.percent.units / percent_sum)
+    judged.push((item.name, on_cards(views, item.code) + brought, target))
+  }
+
+  expect warnings
+    == judged
+      .filter(((_, total, target)) => target - total > target / 10)
+      .map(((name, total, target)) => {
+        "Low on {name}: {show_rounded(total)} instead of {show_rounded(target)}"
+      })
+}
+
 test "a baker reads the cards' doses and totals on the sheet" (
   plant_sketch: PlantSketch,
   order_sketch: OrderSketch,
@@ -124,16 +160,7 @@ test "a baker reads the cards' doses and totals on the sheet" (
 
   dosed = deck.views.flat_map(view => view.weighings)
   starter = i128(dosed.filter(it => it.ingredient == starter_code).sum(it => it.milligrams))
-  top = sections[0].lines()
-  if order.starter?.have_kg is some(have) and have.units < starter_in_recipe(order) {
-    [_, warning] = top else panic("no line about the shortage")
-    weights = warning.strip_prefix("Short of starter: ") else panic("not a shortage")
-    (in_doses, some(in_recipe)) = weights.cut_text(" instead of ") else panic("not two weights")
-    expect read_weight(in_doses) == starter
-    expect_total(in_recipe, starter_in_recipe(order))
-  } else {
-    expect top.size == 1
-  }
+  expect_warnings(order, deck.views, sheet)
 
   percent_sum = order.ingredients.sum(item => item.percent.units)
   starter_sum = order.ingredients.sum(item => item.in_starter.units)
@@ -148,6 +175,21 @@ test "a baker reads the cards' doses and totals on the sheet" (
     expect_total(in_starter, brought)
     expect_total(total, weighed + brought)
     expect_total(target, i128(order.dough_kg.units) * item.percent.units / percent_sum)
+  }
+}
+
+// In an order of 20 kg or less, one step is often a large part of a target.
+test "nothing on a small order's cards is under nine tenths of its target without a warning" (
+  plant_sketch: PlantSketch,
+  order_sketch: OrderSketch,
+  size: Fraction,
+) {
+  plant = plant_sketch.build()
+  small = Order { ..order_sketch.recipe(), dough_kg: Kilograms.units(20_011 * size) }
+  for order in [small, having(small, starter_in_recipe(small) / 2 + 1)] {
+    plan = planning.make(plant, order) catch :too_light(_, _) { continue }
+    deck = decks.write(plant, plan)
+    expect_warnings(order, deck.views, text(plant, order, plan, deck))
   }
 }
 
