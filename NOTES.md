@@ -24,6 +24,7 @@
    `bowl_min_kg`.
 9. An order's cards never call for more starter than `have_kg`.
 10. An order with enough starter gives the same answers as one with no `have_kg`.
+11. No ingredient's total is under nine tenths of its target without the sheet saying so.
 
 ## Other rules
 - The card's layout is legacy/card.h's own, since SPEC.md gives none. **It has to be checked against

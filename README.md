@@ -83,6 +83,17 @@ what's dosed and what the recipe calls for. With that line, the example order's 
 An ingredient that's all in the starter, like that order's rye, is then topped up with a fresh dose,
 which takes one of the card's dosing steps. [NOTES.md](NOTES.md) says when one is too slight to add.
 
+## Low totals
+One scale step can be much of an ingredient, and a top-up that's too slight to add can be much of a
+trace such as yeast. So each ingredient whose total is under nine tenths of its target gets a line
+at the top of the sheet, after any "Short of", as the order lists them:
+
+    Low on salt: 1 kg instead of 1.86 kg
+
+The weights are those in the table of totals, compared in whole milligrams. A starter with no "Short
+of" line is judged likewise, against the recipe's weight, and comes first. The cards are still
+saved, and the exit code is 0.
+
 ## What's proved
 **Of any cards that are saved** ([src/rules.stet](src/rules.stet)), for the plant and the order that
 were read:
@@ -133,7 +144,7 @@ doses and 65,535 steps in each, are also checked as it's made.
 **Only tested:**
 - Reading the files.
 - That the cards do get saved, whole or not at all, and never in the same file as the sheet.
-- The sheet, with its table by scale and its line about a shortage.
+- The sheet, with its table by scale and its lines about a shortage and low totals.
 - That enough starter gives the very same answers as no `have_kg`.
 - The exit codes and the messages, including which thing and weight a limit's message gives.
 - That the limits don't change the plan.

@@ -11,7 +11,7 @@ pub fn text(plant: Plant, order: Order, plan: Plan, deck: Deck, by_scale: Bool =
   dough = deck.views.sum(weight_of)
   batches = plan.batches.with_noun("batch", "batches")
   title = "{order.product}: {show(dough)} of dough in {batches}\n"
-  var sections: List<Text> = [title + shortage(order, plan)]
+  var sections: List<Text> = [title + shortage(order, plan) + low_totals(order, plan)]
   for alike in deck.views.chunks_by(view => view.weighings) {
     sections.push(heading(alike) + doses(plan, alike[0].weighings))
   }
@@ -31,6 +31,27 @@ fn shortage(order: Order, plan: Plan) -> Text {
 
   // As a table, it gets the same care over control characters as every other line with a name.
   unicode.format_table([[line]], [:left])
+}
+
+// One step can be much of an ingredient, so a total that's within a step can still spoil the dough.
+fn low_totals(order: Order, plan: Plan) -> Text {
+  var rows = List<List<Text>>()
+  if plan.starter is some(starter) and order.short_starter() is none {
+    warn_if_low(edit rows, starter.name, starter.weight(), order.starter_weight())
+  }
+
+  for at, ingredient in order.ingredients {
+    total = plan.fresh[at].weight() + order.weight_in_starter(ingredient, plan.starter_weight())
+    warn_if_low(edit rows, ingredient.name, total, order.target(ingredient))
+  }
+
+  unicode.format_table(rows, [:left])
+}
+
+fn warn_if_low(edit rows: List<List<Text>>, name: Str, total: Int, target: Int) {
+  if total * 10 < target * 9 {
+    rows.push(["Low on {name}: {show_rounded(total)} instead of {show_rounded(target)}"])
+  }
 }
 
 fn weight_of(view: View) -> Int { view.weighings.sum(weighing => weighing.milligrams) }

@@ -1,6 +1,7 @@
 import ./deck as decks
-import ./order { Ingredient }
+import ./order { Ingredient, Percent }
 import ./plan as planning
+import ./plant { Step }
 import ./samples { edited, order_sheet, sample_order, sample_plant }
 import ./sketches { Fraction, OrderSketch, PlantSketch, having, starter_code, starter_in_recipe }
 import ./weights { Grams, Kilograms }
@@ -36,6 +37,42 @@ test "a shortage gives the doses exactly, and rounds only the recipe's weight" {
   order = having(sample_order(), 60_000_199)
   plan = planning.make(plant, order)
   expect shortage(order, plan) == "Short of levain: 60.0001 kg instead of 70.638 kg\n"
+}
+
+// The warnings for 100 kg of flour with some salt, where a hand step is the only resolution.
+fn low_salt(hand_step_g: Step, percent: Percent, name: Str = "salt") -> Text {
+  ingredients: List<Ingredient> = [
+    Ingredient { code: 1, name: "flour", percent: 100, flour: true },
+    Ingredient { code: 2, name, percent },
+  ]
+
+  dough_kg = Kilograms.units(100 * (1_000_000 + percent.units))
+  order = Order { product: "PLAIN", dough_kg, starter: none, ingredients }
+  low_totals(order, planning.make(Plant { bowl_kg: 160, hand_step_g, scales: [] }, order))
+}
+
+test "a total is judged in milligrams, and only then rounded to the gram" {
+  expect low_salt(hand_step_g: 1800, percent: 2) == ""
+  expect low_salt(hand_step_g: 1799.999, percent: 2) == "Low on salt: 1.8 kg instead of 2 kg\n"
+  expect low_salt(hand_step_g: 1800, percent: 2.0001) == "Low on salt: 1.8 kg instead of 2 kg\n"
+}
+
+test "a name can't put control characters in a warning" {
+  expect low_salt(hand_step_g: 1000, percent: 1.5, name: "sa\nlt\u{1b}")
+    == "Low on sa\u{fffd}lt\u{fffd}: 1 kg instead of 1.5 kg\n"
+}
+
+test "a total of nothing is shown as 0 g" {
+  var order = having(sample_order(), 3_000)
+  order.ingredients.push(Ingredient {
+    code: 31,
+    name: "yeast",
+    percent: 0.0001,
+    in_starter: 0.0001,
+  })
+
+  plan = planning.make(Plant { ..sample_plant(), hand_step_g: 1 }, order)
+  expect low_totals(order, plan) == "Low on yeast: 0 g instead of 0.261 g\n"
 }
 
 test "a sheet with no starter, and two loads of flour in its one batch" {
