@@ -612,6 +612,197 @@ test "a low starter comes first, and exactly nine tenths isn't low" with scenari
   })
 }
 
+// The sample order with a `have_kg`, and 1 percent of an ingredient for each of the letters.
+fn crowded_order(have_kg: Str, letters: Str) -> Text {
+  var extras = "0.004}"
+  for at, letter in letters.char_list() {
+    extras.add(", \{\"code\": {50 + at}, \"name\": \"{letter}\", \"percent\": 1}")
+  }
+
+  edited(edited(order_json, "0.004}", extras), `"levain"`, `"levain", "have_kg": ` + have_kg)
+}
+
+// In 4 batches, the first would weigh 160.065 kg, and the yeast would be a 13th thing to dose.
+test "top-ups don't refuse an order in a count of batches that overfills the bowl" with scenarios {
+  with_tool(() => {
+    yeast = `0.004}, {"code": 31, "name": "yeast", "percent": 0.05, "in_starter": 0.05}`
+    write_file(
+      "order",
+      edited(edited(crowded_order("97", "abcdef"), "450", "640"), "0.004}", yeast),
+    )
+    expect run_command("plant order") == CommandResult {
+      stdout: """
+        COUNTRY: 639.9086 kg of dough in 5 batches
+        Short of levain: 97 kg instead of 97.229 kg
+
+        Batch 1: 128.0634 kg
+          levain         mid       19.4 kg
+          white flour    silo      61.2 kg
+          rye flour      by hand     8.5 g
+          water          silo      41.7 kg
+          salt           micro    1.438 kg
+          ascorbic acid  by hand     2.9 g
+          a              micro       719 g
+          b              micro       719 g
+          c              micro       719 g
+          d              micro       719 g
+          e              micro       719 g
+          f              micro       719 g
+
+        Batches 2 to 3: 127.9634 kg each
+          levain         mid       19.4 kg
+          white flour    silo      61.1 kg
+          rye flour      by hand     8.5 g
+          water          silo      41.7 kg
+          salt           micro    1.438 kg
+          ascorbic acid  by hand     2.9 g
+          a              micro       719 g
+          b              micro       719 g
+          c              micro       719 g
+          d              micro       719 g
+          e              micro       719 g
+          f              micro       719 g
+
+        Batch 4: 127.9622 kg
+          levain         mid       19.4 kg
+          white flour    silo      61.1 kg
+          rye flour      by hand     8.4 g
+          water          silo      41.7 kg
+          salt           micro    1.437 kg
+          ascorbic acid  by hand     2.8 g
+          a              micro       719 g
+          b              micro       719 g
+          c              micro       719 g
+          d              micro       719 g
+          e              micro       719 g
+          f              micro       719 g
+
+        Batch 5: 127.9562 kg
+          levain         mid       19.4 kg
+          white flour    silo      61.1 kg
+          rye flour      by hand     8.4 g
+          water          silo      41.7 kg
+          salt           micro    1.437 kg
+          ascorbic acid  by hand     2.8 g
+          a              micro       718 g
+          b              micro       718 g
+          c              micro       718 g
+          d              micro       718 g
+          e              micro       718 g
+          f              micro       718 g
+
+        Whole order         fresh  in starter       total      target
+          white flour    305.6 kg    35.86 kg   341.46 kg  341.469 kg
+          rye flour        42.3 g    17.93 kg   17.972 kg   17.972 kg
+          water          208.5 kg   43.031 kg  251.531 kg  251.609 kg
+          salt           7.188 kg           -    7.188 kg    7.189 kg
+          ascorbic acid    14.3 g           -      14.3 g    14.377 g
+          yeast                 -   179.297 g   179.297 g    179.72 g
+          a              3.594 kg           -    3.594 kg    3.594 kg
+          b              3.594 kg           -    3.594 kg    3.594 kg
+          c              3.594 kg           -    3.594 kg    3.594 kg
+          d              3.594 kg           -    3.594 kg    3.594 kg
+          e              3.594 kg           -    3.594 kg    3.594 kg
+          f              3.594 kg           -    3.594 kg    3.594 kg
+
+        The old reader sees the same on both writers' cards.
+
+        """,
+    }
+  })
+}
+
+fn coarse_hand_plant() -> Text {
+  edited(dedicated_json, `"hand_step_g": 0.1`, `"hand_step_g": 2`)
+}
+
+// In 3 or 4 batches, the water takes two loads.
+test "nor in one whose cards would be too full without them" with scenarios {
+  with_tool(() => {
+    write_file("plant", coarse_hand_plant())
+    write_file("order", crowded_order("67.85", "abcdefg"))
+    expect run_command("plant order") == CommandResult {
+      stdout: """
+        COUNTRY: 449.868 kg of dough in 5 batches
+        Short of levain: 67.84 kg instead of 67.876 kg
+
+        Batch 1: 90.109 kg
+          levain         mid          13.58 kg
+          white flour    silo          42.8 kg
+          water          water meter   29.2 kg
+          salt           micro        1.006 kg
+          ascorbic acid  by hand           2 g
+          a              micro           503 g
+          b              micro           503 g
+          c              micro           503 g
+          d              micro           503 g
+          e              micro           503 g
+          f              micro           503 g
+          g              micro           503 g
+
+        Batch 2: 89.959 kg
+          levain         mid          13.58 kg
+          white flour    silo          42.7 kg
+          water          water meter  29.15 kg
+          salt           micro        1.006 kg
+          ascorbic acid  by hand           2 g
+          a              micro           503 g
+          b              micro           503 g
+          c              micro           503 g
+          d              micro           503 g
+          e              micro           503 g
+          f              micro           503 g
+          g              micro           503 g
+
+        Batch 3: 89.938 kg
+          levain         mid          13.56 kg
+          white flour    silo          42.7 kg
+          water          water meter  29.15 kg
+          salt           micro        1.005 kg
+          ascorbic acid  by hand           2 g
+          a              micro           503 g
+          b              micro           503 g
+          c              micro           503 g
+          d              micro           503 g
+          e              micro           503 g
+          f              micro           503 g
+          g              micro           503 g
+
+        Batches 4 to 5: 89.931 kg each
+          levain         mid          13.56 kg
+          white flour    silo          42.7 kg
+          water          water meter  29.15 kg
+          salt           micro        1.005 kg
+          ascorbic acid  by hand           2 g
+          a              micro           502 g
+          b              micro           502 g
+          c              micro           502 g
+          d              micro           502 g
+          e              micro           502 g
+          f              micro           502 g
+          g              micro           502 g
+
+        Whole order         fresh  in starter       total      target
+          white flour    213.6 kg   25.126 kg  238.726 kg  238.821 kg
+          rye flour             -   12.563 kg   12.563 kg    12.57 kg
+          water          145.8 kg   30.151 kg  175.951 kg  175.974 kg
+          salt           5.027 kg           -    5.027 kg    5.028 kg
+          ascorbic acid      10 g           -        10 g    10.055 g
+          a              2.513 kg           -    2.513 kg    2.514 kg
+          b              2.513 kg           -    2.513 kg    2.514 kg
+          c              2.513 kg           -    2.513 kg    2.514 kg
+          d              2.513 kg           -    2.513 kg    2.514 kg
+          e              2.513 kg           -    2.513 kg    2.514 kg
+          f              2.513 kg           -    2.513 kg    2.514 kg
+          g              2.513 kg           -    2.513 kg    2.514 kg
+
+        The old reader sees the same on both writers' cards.
+
+        """,
+    }
+  })
+}
+
 test "bad input exits with 2" with scenarios {
   with_tool(() => {
     expect run_command("plant x") == refused(2, "x: no such file or folder")
