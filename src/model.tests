@@ -7,7 +7,7 @@ import ./plant { Plant, Scale }
 pub type Refusal = too_many_things | too_light(name: Text) | too_many_batches
 
 // One ingredient's weight in the whole order, and the scale that it's on.
-data Portion { code: Int, scale: Int, step: Int, most: Int, weight: Int }
+data Portion { code: Int, scale: Int, step: Int, most: Int, weight: Int, is_top_up: Bool = false }
 
 // One of the piles that are left after dealing out a weight, a step at a time.
 fn dealt(weight: Int, step: Int, piles: Int, at: Int) -> Int {
@@ -95,7 +95,7 @@ fn portions(plant: Plant, order: Order, batches: Int) -> List<Portion> {
       fail refusal
     }
 
-    found.push(fresh)
+    found.push(Portion { ..fresh, is_top_up })
   }
 
   found
@@ -104,6 +104,12 @@ fn portions(plant: Plant, order: Order, batches: Int) -> List<Portion> {
 // Returns none if any batch is too much for the bowl or for a card.
 fn cards_in(plant: Plant, order: Order, batches: Int) -> List<View>? {
   all = portions(plant, order, batches)
+  for at in 0..batches {
+    weight = all.sum(it => it.loads(batches, at).sum())
+    steps = all.filter(it => not it.is_top_up).sum(it => it.loads(batches, at).size)
+    if weight > plant.bowl_kg.units or steps > 12 { return none }
+  }
+
   if all.size > 12 { fail Refusal.too_many_things }
 
   var views = List<View>()
@@ -111,9 +117,7 @@ fn cards_in(plant: Plant, order: Order, batches: Int) -> List<View>? {
     weighings = all.flat_map(it => it.loads(batches, at)
       .map(milligrams => Weighing { ingredient: u16(it.code), scale: u8(it.scale), milligrams }))
 
-    if weighings.size > 12 or weighings.sum(it => it.milligrams) > plant.bowl_kg.units {
-      return none
-    }
+    if weighings.size > 12 { return none }
 
     views.push(View {
       product: order.product,

@@ -95,6 +95,22 @@ spec fn Plan.fits_on_cards(self) -> Bool {
   every number in 1..=@batches { @dose_count(number) <= 12 }
 }
 
+// The dosing steps that a batch takes for the starter and for what the recipe has outside it.
+spec fn Plan.dose_count_without_top_ups(self, order: Order, number: Int) -> Int {
+  (if @starter is some(line) { line.loads_in(number, @batches) } else { 0 })
+    + range_list(0, @fresh.size).sum(at => {
+      if order.ingredients.get(at) is some(item) and item.in_starter < item.percent {
+        @fresh[at].loads_in(number, @batches)
+      } else {
+        0
+      }
+    })
+}
+
+spec fn Plan.fits_on_cards_without_top_ups(self, order: Order) -> Bool {
+  every number in 1..=@batches { @dose_count_without_top_ups(order, number) <= 12 }
+}
+
 spec fn bowls_needed(plant: Plant, order: Order) -> Int {
   (order.dough_kg.units + plant.bowl_kg.units - 1) / plant.bowl_kg.units
 }
@@ -114,7 +130,8 @@ spec fn needs_at_least(plant: Plant, order: Order, batches: Int) -> Bool {
   }
 }
 
-// Whether a shortage leaves over 12 things to dose, in as many batches as the order needs at least.
+// Whether a shortage leaves over 12 things to dose, in a count of batches that the order needs at
+// least, and that it could use if the top-ups took no dosing steps.
 spec fn has_too_many_top_ups(plant: Plant, order: Order) -> Bool {
   order.lacks_starter() and any batches: BatchNumber { is_crowded_in(plant, order, batches) }
 }
@@ -124,6 +141,8 @@ spec fn is_crowded_in(plant: Plant, order: Order, batches: BatchNumber) -> Bool 
     and needs_at_least(plant, order, batches)
     and allowed_for(plant, order) returns _
     and in_batches(plant, order, allowed_for(plant, order), batches) returns plan
+    and plan.never_overfills(plant)
+    and plan.fits_on_cards_without_top_ups(order)
     and 1 + plan.fresh.count(line => line.steps > 0) > 12
 }
 

@@ -7,9 +7,9 @@ import ./old_cards { OldCards, Resolutions, View, Weighing }
 import ./order { Ingredient, Order, Percent, Starter }
 import ./plan
 import ./plant { Plant, Scale }
-import ./samples { sample_plant }
+import ./samples { dedicated_plant, sample_order, sample_plant }
 import ./sketches { Fraction, OrderSketch, PlantSketch, having, starter_code, starter_in_recipe }
-import ./weights { Kilograms }
+import ./weights { Grams, Kilograms }
 
 type Bowls = Int where 1 <= it <= 8
 type Part = Int where 1 <= it <= 49
@@ -182,6 +182,27 @@ test "the cards keep every rule when their dosing steps run out" (
   } else {
     expect_rules_kept(plant, crowded)
   }
+}
+
+// The rye's top-up is a few hand steps, so that one more batch can make it too light to add. The
+// bowl or the water's loads often call for that batch.
+test "the cards keep every rule when a slight top-up meets a full card" (
+  bowls: Bowls,
+  hand: Part,
+  short: Part,
+) {
+  plant = Plant { ..each(sample_plant(), dedicated_plant()), hand_step_g: Grams.units(100 * hand) }
+  var order = Order {
+    ..sample_order(),
+    dough_kg: Kilograms(160 * bowls - each(0, 30)),
+    starter: Starter { code: starter_code, name: "starter" },
+  }
+
+  for code in 50..each(56, 57) {
+    order.ingredients.push(Ingredient { code, name: "{code}", percent: 1 })
+  }
+
+  expect_rules_kept(plant, having(order, starter_in_recipe(order) - 2_000 * short))
 }
 
 // Each limit is put at the cards' own extreme, or a milligram to either side of it.
