@@ -25,6 +25,8 @@
 9. An order's cards never call for more starter than `have_kg`.
 10. An order with enough starter gives the same answers as one with no `have_kg`.
 11. No ingredient's total is under nine tenths of its target without the sheet saying so.
+12. An order is never refused for having too many top-ups in a count of batches that it couldn't
+    have used anyway.
 
 ## Other rules
 - The card's layout is legacy/card.h's own, since SPEC.md gives none. **It has to be checked against
@@ -51,9 +53,12 @@
 - A weight that's too much for one load is split into equal loads. Each load takes one of the card's
   dosing steps. So does a hand addition, whose loads are at most 65,535 hand steps.
 - The starter is dosed first, and then the ingredients as the order lists them.
-- An order is refused if it has over 12 things to dose, needs over 65,535 batches, or has a dose
-  that's too light for every scale that may take it and less than one hand step. Top-ups count among
-  the 12, and batches aren't added to make one so light that it's left out.
+- An order is refused if its recipe has over 12 things to dose, or it needs over 65,535 batches. So
+  it is if, in any count of batches that's tried, a dose is too light for every scale that may take
+  it and less than one hand step.
+- A count is passed over if it overfills the bowl, top-ups included, or needs over 12 dosing steps
+  even without them. In any other count, the order is refused if top-ups make over 12 things to
+  dose, so batches aren't added just to lose a 13th thing.
 - An order may have up to 4,095 ingredients. Only their codes have to differ, so a name may be blank
   or repeated.
 - A scale's least and most are whole steps. Its most is at least twice its least, and at most 65,535

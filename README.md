@@ -125,7 +125,9 @@ were read:
 - With those scales and even batches, no fewer batches would fit the bowl and a card, counting up
   from the order's weight divided by the bowl's. Other scales or uneven batches aren't considered.
 - An order gets no plan only for one of these reasons:
-  - It has over 12 things to dose, counting top-ups.
+  - Its recipe has over 12 things to dose.
+  - Top-ups make over 12 things, in a count of batches that fits the bowl and would fit a card
+    without them, and fewer batches wouldn't fit.
   - No count of batches up to 65,535 fits.
   - A dose is too light for the hand and for every scale that may take it, and fewer batches
     wouldn't fit. The proof judges a recipe's fresh dose before it grows to make up for missing

@@ -26,6 +26,13 @@ pub type Problem =
 
 pub fn Line.weight(self) -> Int { @steps * @scale.step() }
 
+// How many loads it takes in the first batch.
+fn Line.most_loads(self, batches: BatchNumber) -> Size {
+  claim result == @loads_in(1, batches)
+
+  @scale.load_count(@steps.ceil_div(batches))
+}
+
 // The loads of this line in one batch.
 fn Line.doses(self, number: BatchNumber, batches: BatchNumber) -> List<Dose> {
   claim result.sum(dose => dose.steps) == @steps_in(number, batches)
@@ -42,6 +49,11 @@ pub fn Plan.starter_weight(self) -> Int { @starter?.weight() else 0 }
 // The lines in the order in which they're dosed.
 pub fn Plan.lines(self) -> List<Line> {
   if @starter is some(starter) { [starter] + @fresh } else { @fresh }
+}
+
+// Unlike `lines().sum`, this copies nothing, so it suits each count of batches that's tried.
+inline fn Plan.sum_lines(self, amount: fn(Line) -> Int) -> Int {
+  @fresh.sum(amount) + if @starter is some(starter) { amount(starter) } else { 0 }
 }
 
 pub fn Plan.card(self, number: BatchNumber) -> Card {
@@ -95,31 +107,63 @@ pub fn make(plant: Plant, order: Order) -> Plan {
     invariant needs_at_least(plant, order, batches)
 
     plan = in_batches(plant, order, allowed, batches)
-    if plan.fits(plant) { return plan }
+    if not plan.fits_bowl(plant) { continue }
+    if plan.fits_card() { return plan }
 
-    // Top-ups take dosing steps too, and more batches would only help by making them too light.
+    // If nothing but top-ups is in the way, more batches would only help by making them too light.
     things = 1 + plan.fresh.count(line => line.steps > 0)
-    if is_short and things > max_doses { fail Problem.too_many_ingredients(things) }
+    if is_short and things > max_doses and plan.fits_card_without_top_ups(order) {
+      fail Problem.too_many_ingredients(things)
+    }
   }
 
   fail Problem.too_many_batches
 }
 
-// Only the first batch has to be tested, since it has the largest share of every line.
-fn Plan.fits(self, plant: Plant) -> Bool {
-  claim result == (@never_overfills(plant) and @fits_on_cards())
+// Here and below, only the first batch has to be tested, since it has the largest share of every
+// line.
+fn Plan.fits_bowl(self, plant: Plant) -> Bool {
+  claim result == @never_overfills(plant)
 
-  lines = @lines()
-  weight = lines.sum(line => line.steps.ceil_div(@batches) * line.scale.step())
-  dose_count = lines.sum(line => line.scale.load_count(line.steps.ceil_div(@batches)))
-  prove weight == @batch_weight(1) and dose_count == @dose_count(1)
-  prove every number in 1..=@batches {
-    @batch_weight(number) <= weight and @dose_count(number) <= dose_count
-  } by {
+  weight = @sum_lines(line => line.steps.ceil_div(@batches) * line.scale.step())
+  prove weight == @batch_weight(1)
+  prove every number in 1..=@batches { @batch_weight(number) <= weight } by {
     @first_is_largest(number)
   }
 
-  weight <= plant.bowl_kg.units and dose_count <= max_doses
+  weight <= plant.bowl_kg.units
+}
+
+fn Plan.fits_card(self) -> Bool {
+  claim result == @fits_on_cards()
+
+  dose_count = @sum_lines(line => line.most_loads(@batches))
+  prove dose_count == @dose_count(1)
+  prove every number in 1..=@batches { @dose_count(number) <= dose_count } by {
+    @first_is_largest(number)
+  }
+
+  dose_count <= max_doses
+}
+
+fn Plan.fits_card_without_top_ups(self, order: Order) -> Bool {
+  proved require @fresh.size == order.ingredients.size
+  claim result == @fits_on_cards_without_top_ups(order)
+
+  var dose_count = @starter?.most_loads(@batches) else 0
+  for at, item in order.ingredients {
+    invariant dose_count == @recipe_loads(order, 1, at)
+
+    if not item.is_all_in_starter() { dose_count += @fresh[at].most_loads(@batches) }
+  }
+
+  prove every number in 1..=@batches {
+    @recipe_loads(order, number, @fresh.size) <= dose_count
+  } by {
+    @first_has_most_recipe_loads(order, number, @fresh.size)
+  }
+
+  dose_count <= max_doses
 }
 
 fn allowed_for(plant: Plant, order: Order) -> Allowed {

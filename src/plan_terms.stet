@@ -95,10 +95,11 @@ spec fn Plan.fits_on_cards(self) -> Bool {
   every number in 1..=@batches { @dose_count(number) <= 12 }
 }
 
-// The dosing steps that a batch takes for the starter and for what the recipe has outside it.
-spec fn Plan.dose_count_without_top_ups(self, order: Order, number: Int) -> Int {
+// The dosing steps that a batch takes for the starter and the first `count` ingredients, leaving
+// out top-ups.
+spec fn Plan.recipe_loads(self, order: Order, number: Int, count: Int) -> Int {
   (if @starter is some(line) { line.loads_in(number, @batches) } else { 0 })
-    + range_list(0, @fresh.size).sum(at => {
+    + range_list(0, min(count, @fresh.size)).sum(at => {
       if order.ingredients.get(at) is some(item) and item.in_starter < item.percent {
         @fresh[at].loads_in(number, @batches)
       } else {
@@ -108,7 +109,7 @@ spec fn Plan.dose_count_without_top_ups(self, order: Order, number: Int) -> Int 
 }
 
 spec fn Plan.fits_on_cards_without_top_ups(self, order: Order) -> Bool {
-  every number in 1..=@batches { @dose_count_without_top_ups(order, number) <= 12 }
+  every number in 1..=@batches { @recipe_loads(order, number, @fresh.size) <= 12 }
 }
 
 spec fn bowls_needed(plant: Plant, order: Order) -> Int {
@@ -295,4 +296,11 @@ proof fn Plan.first_is_largest(self, number: Int) {
   prove every line in @all_lines() {
     line.loads_in(number, @batches) <= line.loads_in(1, @batches)
   }
+}
+
+proof fn Plan.first_has_most_recipe_loads(self, order: Order, number: Int, count: Int) {
+  require number >= 1 and count <= @fresh.size
+  claim @recipe_loads(order, number, count) <= @recipe_loads(order, 1, count)
+
+  if count > 0 { @first_has_most_recipe_loads(order, number, count - 1) }
 }

@@ -73,9 +73,16 @@ traces_order 68000 > order
 grep -xF 'Short of levain: 68000 kg instead of 68037.239 kg' sheet
 [ "$(wc -c < cards)" -eq $((59185 * 64)) ]
 
-# In one bowl, every top-up can be weighed, and they're too many for a card.
+# One bowl would hold it, but it takes 736 batches for the flour to come to 10 loads beside the
+# starter's 2. The top-ups can't refuse the order before that, and by then they're too light.
 sed 's/"bowl_kg": 160/"bowl_kg": 1000000/' "$examples/plant.json" > large_bowl
+"$PROGRAM" large_bowl order > sheet
+head -n 1 sheet | grep -F 'in 736 batches'
+
+# With a silo to match it's one batch. Every top-up can be weighed, and they're too many for a card.
+sed 's/"step_g": 100, "min_kg": 10, "max_kg": 80/"step_g": 10000, "min_kg": 10, "max_kg": 600000/' \
+  large_bowl > large_silo
 code=0
-"$PROGRAM" large_bowl order 2> errors || code=$?
+"$PROGRAM" large_silo order 2> errors || code=$?
 [ "$code" -eq 1 ]
 grep -F '4095 ingredients have to be dosed, but a card has 12 dosing steps' errors
