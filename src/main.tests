@@ -803,6 +803,19 @@ test "nor in one whose cards would be too full without them" with scenarios {
   })
 }
 
+test "a refusal for top-ups names the short starter and what's topped up" with scenarios {
+  with_tool(() => {
+    write_file("order", crowded_order("67.85", "abcdefg"))
+    too_many = "13 ingredients have to be dosed, but a card has 12 dosing steps"
+    expect run_command("plant order")
+      == refused(1, "{too_many}: short of levain, topping up rye flour")
+
+    // This recipe is too long for a card with any amount of starter.
+    write_file("order", crowded_order("60", "abcdefgh"))
+    expect run_command("plant order") == refused(1, too_many)
+  })
+}
+
 test "bad input exits with 2" with scenarios {
   with_tool(() => {
     expect run_command("plant x") == refused(2, "x: no such file or folder")
