@@ -3,11 +3,13 @@ import server/scenarios {
   CommandResult, check_all_or_nothing, check_concurrent, read_file, read_file_bytes, run_command,
   write_file,
 }
+import ./model
 import ./old_cards { OldCards }
 import ./samples {
   by_scale_sheet, dedicated_json, edited, order_json, order_sheet, plant_json, sample_order,
   sample_plant,
 }
+import ./sketches { Fraction, OrderSketch, PlantSketch, having, starter_in_recipe }
 
 fn with_tool(scene: fn()) {
   scenarios.run(main, autostart: false, () => {
@@ -814,6 +816,34 @@ test "a refusal for top-ups names the short starter and what's topped up" with s
     write_file("order", crowded_order("60", "abcdefgh"))
     expect run_command("plant order") == refused(1, too_many)
   })
+}
+
+test "a refusal for too many things names each one that the baker can't count in the recipe" (
+  plant_sketch: PlantSketch,
+  order_sketch: OrderSketch,
+  filler: Fraction,
+  part: Fraction,
+) {
+  plant = plant_sketch.build()
+  things = each(11, 12, 13)
+  recipe = order_sketch.with_things_to_dose(things, filler)
+  order = having(recipe, starter_in_recipe(recipe) * part / 1001 + 1)
+  _ = model.cards(plant, order) catch refusal {
+    :too_many_things(count, top_ups) = refusal else return
+    expect count == things + top_ups.size
+
+    var expected = "{count} ingredients have to be dosed, but a card has 12 dosing steps"
+    for at, name in top_ups {
+      expected.add(if at == 0 { ": short of starter, topping up {name}" } else { ", {name}" })
+    }
+
+    _ = plan.make(plant, order) catch problem {
+      expect explain_problem(problem) == expected
+      return
+    }
+
+    panic("only the model refuses it")
+  }
 }
 
 test "bad input exits with 2" with scenarios {

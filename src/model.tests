@@ -4,7 +4,10 @@ import ./old_cards { View, Weighing }
 import ./order { Order }
 import ./plant { Plant, Scale }
 
-pub type Refusal = too_many_things | too_light(name: Text) | too_many_batches
+pub type Refusal =
+  | too_many_things(count: Int, top_ups: List<Text>)
+  | too_light(name: Text)
+  | too_many_batches
 
 // One ingredient's weight in the whole order, and the scale that it's on.
 data Portion { code: Int, scale: Int, step: Int, most: Int, weight: Int, is_top_up: Bool = false }
@@ -110,7 +113,11 @@ fn cards_in(plant: Plant, order: Order, batches: Int) -> List<View>? {
     if weight > plant.bowl_kg.units or steps > 12 { return none }
   }
 
-  if all.size > 12 { fail Refusal.too_many_things }
+  if all.size > 12 {
+    topped_up =
+      order.ingredients.filter(item => all.any(it => it.is_top_up and it.code == item.code))
+    fail Refusal.too_many_things(all.size, topped_up.map(item => item.name))
+  }
 
   var views = List<View>()
   for at in 0..batches {
@@ -134,7 +141,7 @@ fn cards_in(plant: Plant, order: Order, batches: Int) -> List<View>? {
 pub fn cards(plant: Plant, order: Order) -> List<View> {
   var things = order.ingredients.count(item => item.in_starter < item.percent)
   if order.starter is not none { things += 1 }
-  if things > 12 { fail Refusal.too_many_things }
+  if things > 12 { fail Refusal.too_many_things(things, []) }
 
   for batches in 1..=65_535 {
     if batches * plant.bowl_kg.units < order.dough_kg.units { continue }

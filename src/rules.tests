@@ -128,7 +128,7 @@ fn expect_rules_kept(plant: Plant, order: Order) {
   planned = plan.make(plant, order) catch problem {
     if problem is :too_many_ingredients(count) and short_tub(order) is not none {
       expect 12 < count <= order.ingredients.size + 1
-      expect model.cards(plant, order) fails :too_many_things
+      expect model.cards(plant, order) fails :too_many_things(count, _)
       return
     }
 
@@ -178,7 +178,7 @@ test "the cards keep every rule when their dosing steps run out" (
   crowded = order.with_things_to_dose(things, filler)
   if things == 13 {
     expect plan.make(plant, crowded) fails :too_many_ingredients(13)
-    expect model.cards(plant, crowded) fails :too_many_things
+    expect model.cards(plant, crowded) fails :too_many_things(13, [])
   } else {
     expect_rules_kept(plant, crowded)
   }
