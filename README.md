@@ -82,6 +82,9 @@ what's dosed and what the recipe calls for. With that line, the example order's 
 
 An ingredient that's all in the starter, like that order's rye, is then topped up with a fresh dose,
 which takes one of the card's dosing steps. [NOTES.md](NOTES.md) says when one is too slight to add.
+If top-ups make over 12 things to dose, the refusal names them:
+
+    13 ingredients have to be dosed, but a card has 12 dosing steps: short of levain, topping up rye flour
 
 ## Low totals
 One scale step can be much of an ingredient, and a top-up that's too slight to add can be much of a
@@ -148,7 +151,8 @@ doses and 65,535 steps in each, are also checked as it's made.
 - That the cards do get saved, whole or not at all, and never in the same file as the sheet.
 - The sheet, with its table by scale and its lines about a shortage and low totals.
 - That enough starter gives the very same answers as no `have_kg`.
-- The exit codes and the messages, including which thing and weight a limit's message gives.
+- The exit codes and the messages, including which thing and weight a limit's message gives, and
+  which top-ups a refusal names.
 - That the limits don't change the plan.
 - The C code, and the checksum.
 - Which of two equally good scales is chosen, the order of a card's doses, and that an ingredient's

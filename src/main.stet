@@ -80,12 +80,17 @@ fn save(out: cli.File, cards: [u8], options: Options) {
   }
 }
 
+fn too_many_to_dose(count: Int) -> Text {
+  "{count} ingredients have to be dosed, but a card has {max_doses} dosing steps"
+}
+
 fn explain_problem(problem: Problem) -> Text {
   match problem {
     :too_light(name, batches) =>
       "in {batches.with_noun("batch", "batches")}, a dose of {name} is less than one hand step"
-    :too_many_ingredients(count) =>
-      "{count} ingredients have to be dosed, but a card has {max_doses} dosing steps"
+    :too_many_ingredients(count) => too_many_to_dose(count)
+    :too_many_top_ups(count, starter, top_ups) =>
+      "{too_many_to_dose(count)}: short of {starter}, topping up {top_ups.join(", ")}"
     :too_many_batches => "the order needs more than the {max_batches} batches that cards can number"
   }
 }

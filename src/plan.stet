@@ -22,6 +22,8 @@ data Allowed { starter: List<Scale>, fresh: List<List<Scale>> }
 pub type Problem =
   | too_light(name: Text, batches: BatchNumber)
   | too_many_ingredients(count: Int)
+  // `count` is all that's dosed.
+  | too_many_top_ups(count: Int, starter: Text, top_ups: List<Text>)
   | too_many_batches
 
 pub fn Line.weight(self) -> Int { @steps * @scale.step() }
@@ -87,10 +89,8 @@ pub fn make(plant: Plant, order: Order) -> Plan {
 
   // An order is only refused for a reason that's true.
   claim if order.dosed_count() > 12 { fails :too_many_ingredients(_) }
-  claim if fails :too_many_ingredients(_) {
-    order.dosed_count() > 12 or has_too_many_top_ups(plant, order)
-  }
-
+  claim if fails :too_many_ingredients(count) { count > 12 and count == order.dosed_count() }
+  claim if fails :too_many_top_ups(_, _, _) { has_too_many_top_ups(plant, order) }
   claim if fails :too_many_batches { needs_at_least(plant, order, 65_536) }
   claim if fails :too_light(name, batches) {
     needs_at_least(plant, order, batches) and has_trace(plant, order, name, batches)
@@ -113,7 +113,8 @@ pub fn make(plant: Plant, order: Order) -> Plan {
     // If nothing but top-ups is in the way, more batches would only help by making them too light.
     things = 1 + plan.fresh.count(line => line.steps > 0)
     if is_short and things > max_doses and plan.fits_card_without_top_ups(order) {
-      fail Problem.too_many_ingredients(things)
+      starter = order.starter else panic("only a starter can be short")
+      fail Problem.too_many_top_ups(things, starter.name, plan.top_up_names(order))
     }
   }
 
@@ -164,6 +165,15 @@ fn Plan.fits_card_without_top_ups(self, order: Order) -> Bool {
   }
 
   dose_count <= max_doses
+}
+
+fn Plan.top_up_names(self, order: Order) -> List<Text> {
+  var names = List<Text>()
+  for at, item in order.ingredients {
+    if item.is_all_in_starter() and @fresh[at].steps > 0 { names.push(item.name) }
+  }
+
+  names
 }
 
 fn allowed_for(plant: Plant, order: Order) -> Allowed {

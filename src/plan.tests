@@ -188,5 +188,14 @@ test "a top-up can be the 12th thing to dose, but not the 13th" {
   // In over 100 batches the yeast would be left out, and the rest would fit.
   order.ingredients.push(Ingredient { code: 18, name: "extra", percent: 1 })
   expect doses(make(sample_plant(), order), 1).size == 12
-  expect make(sample_plant(), having(order, 30_000_000)) fails :too_many_ingredients(13)
+  expect make(sample_plant(), having(order, 30_000_000)) fails :too_many_top_ups(13, "poolish", [
+    "yeast",
+  ])
+
+  // The malt is too light to weigh, so it isn't counted or named.
+  order.ingredients.push(Ingredient { code: 5, name: "malt", percent: 0.0001, in_starter: 0.0001 })
+  order.ingredients.push(Ingredient { code: 4, name: "honey", percent: 1, in_starter: 1 })
+  expect make(sample_plant(), having(order, 30_000_000)) fails :too_many_top_ups(14, "poolish", [
+    "yeast", "honey",
+  ])
 }

@@ -126,9 +126,9 @@ fn fresh_target(order: Order, name: Str) -> F64 {
 
 fn expect_rules_kept(plant: Plant, order: Order) {
   planned = plan.make(plant, order) catch problem {
-    if problem is :too_many_ingredients(count) and short_tub(order) is not none {
+    if problem is :too_many_top_ups(count, _, top_ups) and short_tub(order) is not none {
       expect 12 < count <= order.ingredients.size + 1
-      expect model.cards(plant, order) fails :too_many_things(count, _)
+      expect model.cards(plant, order) fails :too_many_things(count, top_ups)
       return
     }
 

@@ -85,4 +85,9 @@ sed 's/"step_g": 100, "min_kg": 10, "max_kg": 80/"step_g": 10000, "min_kg": 10, 
 code=0
 "$PROGRAM" large_silo order 2> errors || code=$?
 [ "$code" -eq 1 ]
-grep -F '4095 ingredients have to be dosed, but a card has 12 dosing steps' errors
+{
+  printf 'batchcards: 4095 ingredients have to be dosed, but a card has 12 dosing steps: '
+  printf 'short of levain, topping up trace'
+  for _ in $(seq 4092); do printf ', trace'; done
+  echo
+} | cmp - errors
