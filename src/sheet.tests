@@ -161,6 +161,11 @@ fn expect_warnings(order: Order, views: [View], sheet: Str) {
     weights = warnings[0].strip_prefix("Short of starter: ") else panic("not a shortage")
     (in_doses, some(in_recipe)) = weights.cut_text(" instead of ") else panic("not two weights")
     expect read_weight(in_doses) == starter
+    expect read_weight(in_recipe) > starter
+
+    // It's rounded as a total is, unless that would hide the shortage.
+    rounded = show_rounded(recipe)
+    expect in_recipe == if read_weight(rounded) > starter { rounded } else { show(recipe) }
     expect_total(in_recipe, recipe)
     _ = warnings.remove(0)
   } else {
@@ -228,6 +233,17 @@ test "nothing on a small order's cards is under nine tenths of its target withou
     deck = decks.write(plant, plan)
     expect_warnings(order, deck.views, text(plant, order, plan, deck))
   }
+}
+
+// By hand, the doses are fine enough to fall between the recipe's weight and its nearest gram, or
+// on that gram.
+test "the slightest shortage still reads as one" (sketch: OrderSketch, milligrams: Fraction) {
+  plant = Plant { bowl_kg: 160, hand_step_g: each(0.1, 1), scales: [] }
+  recipe = sketch.recipe()
+  order = having(recipe, max(starter_in_recipe(recipe) - milligrams, 1))
+  plan = planning.make(plant, order) catch :too_light(_, _) { return }
+  deck = decks.write(plant, plan)
+  expect_warnings(order, deck.views, text(plant, order, plan, deck))
 }
 
 test "the table by scale adds up the cards' doses, and changes nothing else on the sheet" (
