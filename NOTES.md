@@ -35,7 +35,8 @@
 - The starter is rounded first, and what it really brings is deducted. Anything may be in the
   starter, such as a poolish's yeast.
 - We're short of starter if `have_kg` is below the recipe's weight, rounded down to the milligram.
-  The sheet then says so, even if the doses come out the same.
+  The sheet then says so, even if the doses come out the same. It rounds the recipe's weight as it
+  does a total, but shows it to the milligram if it wouldn't then be above the dosed weight.
 - An ingredient that's all in the starter is only topped up if the dosed starter is a step of its
   scale or more under the recipe's weight, which takes a shortage. Even then, a top-up that's too
   light to weigh is left out if, over the whole order, it's less than that step.

@@ -5,7 +5,7 @@ import ./old_cards { View, Weighing }
 import ./order { Order }
 import ./plan { Plan }
 import ./plant { Plant }
-import ./weights { show, show_rounded }
+import ./weights { rounded, show, show_rounded }
 
 pub fn text(plant: Plant, order: Order, plan: Plan, deck: Deck, by_scale: Bool = false) -> Text {
   dough = deck.views.sum(weight_of)
@@ -26,8 +26,12 @@ pub fn text(plant: Plant, order: Order, plan: Plan, deck: Deck, by_scale: Bool =
 fn shortage(order: Order, plan: Plan) -> Text {
   starter = plan.starter else return ""
   if order.short_starter() is none { return "" }
-  dosed = show(starter.weight())
-  line = "Short of {starter.name}: {dosed} instead of {show_rounded(order.starter_weight())}"
+  dosed = starter.weight()
+  in_recipe = order.starter_weight()
+
+  // Rounding mustn't hide the shortage.
+  shown = if rounded(in_recipe) > dosed { rounded(in_recipe) } else { in_recipe }
+  line = "Short of {starter.name}: {show(dosed)} instead of {show(shown)}"
 
   // As a table, it gets the same care over control characters as every other line with a name.
   unicode.format_table([[line]], [:left])

@@ -39,6 +39,13 @@ test "a shortage gives the doses exactly, and rounds only the recipe's weight" {
   expect shortage(order, plan) == "Short of levain: 60.0001 kg instead of 70.638 kg\n"
 }
 
+test "a recipe's weight that rounds to the dosed one is shown to the milligram" {
+  plant = Plant { ..sample_plant(), scales: [] }
+  order = having(Order { ..sample_order(), dough_kg: 6.373 }, 1_000_000)
+  plan = planning.make(plant, order)
+  expect shortage(order, plan) == "Short of levain: 1 kg instead of 1.000389 kg\n"
+}
+
 // The warnings for 100 kg of flour with some salt, where a hand step is the only resolution.
 fn low_salt(hand_step_g: Step, percent: Percent, name: Str = "salt") -> Text {
   ingredients: List<Ingredient> = [
@@ -164,8 +171,8 @@ fn expect_warnings(order: Order, views: [View], sheet: Str) {
     expect read_weight(in_recipe) > starter
 
     // It's rounded as a total is, unless that would hide the shortage.
-    rounded = show_rounded(recipe)
-    expect in_recipe == if read_weight(rounded) > starter { rounded } else { show(recipe) }
+    as_total = show_rounded(recipe)
+    expect in_recipe == if read_weight(as_total) > starter { as_total } else { show(recipe) }
     expect_total(in_recipe, recipe)
     _ = warnings.remove(0)
   } else {

@@ -21,10 +21,12 @@ pub fn show(milligrams: Int) -> Text {
 expect show(1) == "0.001 g" and show(999_999) == "999.999 g"
 expect show(1_000_000) == "1 kg" and show(120_500_000) == "120.5 kg"
 
-// Like `show`, but kilograms are rounded to the nearest gram.
-pub fn show_rounded(milligrams: Int) -> Text {
-  show(if milligrams < 1_000_000 { milligrams } else { (milligrams + 500) / 1000 * 1000 })
+// Rounds a weight to the nearest gram, if it's a kilogram or more.
+pub fn rounded(milligrams: Int) -> Int {
+  if milligrams < 1_000_000 { milligrams } else { (milligrams + 500) / 1000 * 1000 }
 }
+
+pub fn show_rounded(milligrams: Int) -> Text { show(rounded(milligrams)) }
 
 expect show_rounded(999_999) == "999.999 g"
 expect show_rounded(1_000_499) == "1 kg" and show_rounded(1_000_500) == "1.001 kg"
