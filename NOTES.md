@@ -1,11 +1,10 @@
 # Notes
 
 ## Open questions
-- **When we're short of starter, is an ingredient that's all in it weighed fresh?** Yes, such as the
-  rye in examples/country.json. It has no fresh dose to grow, but it would miss its `percent` and
-  break rule 3 without one. That top-up is a dose like any other, so it can get the order refused:
-  as a 13th thing to dose, over `hand_max_kg`, or as less than one hand step. The alternative is to
-  refuse every such order.
+- **Should a top-up that's too light refuse an order in a count of batches that's passed over?** It
+  does, like any dose under one hand step, since only the refusal for over 12 things waits for a
+  count that could be used. That's why rule 12 says "too many". More batches only make a dose
+  lighter, so waiting would only help where they also move the starter to another scale.
 
 ## Rules that must always hold
 1. No batch is more than the bowl holds.
@@ -40,6 +39,8 @@
 - An ingredient that's all in the starter is only topped up if the dosed starter is a step of its
   scale or more under the recipe's weight, which takes a shortage. Even then, a top-up that's too
   light to weigh is left out if, over the whole order, it's less than that step.
+- A top-up is a dose like any other, so it can get the order refused: as a 13th thing to dose, over
+  `hand_max_kg`, or as less than one hand step.
 - Batches differ by at most one step of each ingredient, and the first ones get the extra steps.
 - An order takes the fewest such batches that fit the bowl and a card, and at least its weight
   divided by the bowl's. So an order for exactly two bowls takes three if a leftover step would
@@ -59,7 +60,8 @@
   it and less than one hand step.
 - A count is passed over if it overfills the bowl, top-ups included, or needs over 12 dosing steps
   even without them. In any other count, the order is refused if top-ups make over 12 things to
-  dose, so batches aren't added just to lose a 13th thing.
+  dose, so batches aren't added just to lose a 13th thing. For a 13th load, the fewest batches that
+  fit win, even if a top-up then becomes too light and is left out.
 - An order may have up to 4,095 ingredients. Only their codes have to differ, so a name may be blank
   or repeated.
 - A scale's least and most are whole steps. Its most is at least twice its least, and at most 65,535

@@ -26,6 +26,12 @@ weighs, over the whole order. It doesn't change the cards. This prints
 | 3 | The cards or the sheet couldn't be written |
 | 4 | The two writers' cards didn't match, so nothing was saved |
 
+**A refused order leaves the earlier cards in `--out`,** so whatever takes them to the mixer must
+check the exit code.
+
+A card has 12 dosing steps, and each load takes one. So a full card may add batches beyond what the
+bowl needs, with no line on the sheet to say why.
+
 ## The files
 **The plant** ([example](examples/plant.json)) has the bowl's capacity `bowl_kg`, the resolution of
 hand additions `hand_step_g`, and `scales`. Each has a `number` from 1 to 15, a `name`, its
@@ -127,6 +133,8 @@ were read:
   that step.
 - With those scales and even batches, no fewer batches would fit the bowl and a card, counting up
   from the order's weight divided by the bowl's. Other scales or uneven batches aren't considered.
+- Batches aren't added just to lose a 13th thing to dose. With a short starter, no lower count that
+  fits the bowl, and would fit a card without its top-ups, has over 12 things.
 - An order gets no plan only for one of these reasons:
   - Its recipe has over 12 things to dose.
   - Top-ups make over 12 things, in a count of batches that fits the bowl and would fit a card

@@ -87,6 +87,11 @@ pub fn make(plant: Plant, order: Order) -> Plan {
     result.batches >= bowls_needed(plant, order) and needs_at_least(plant, order, result.batches)
   }
 
+  // Nor does it add batches just to lose a 13th thing to dose.
+  claim if succeeds and order.lacks_starter() {
+    is_never_crowded_below(plant, order, result.batches)
+  }
+
   // An order is only refused for a reason that's true.
   claim if order.dosed_count() > 12 { fails :too_many_ingredients(_) }
   claim if fails :too_many_ingredients(count) { count > 12 and count == order.dosed_count() }
@@ -105,6 +110,7 @@ pub fn make(plant: Plant, order: Order) -> Plan {
   for batches in order.dough_kg.units.ceil_div(plant.bowl_kg.units)..=max_batches {
     // Every count is tried in turn, since the best scales change with it.
     invariant needs_at_least(plant, order, batches)
+    invariant not is_short or is_never_crowded_below(plant, order, batches)
 
     plan = in_batches(plant, order, allowed, batches)
     if not plan.fits_bowl(plant) { continue }

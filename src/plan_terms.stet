@@ -147,6 +147,10 @@ spec fn is_crowded_in(plant: Plant, order: Order, batches: BatchNumber) -> Bool 
     and 1 + plan.fresh.count(line => line.steps > 0) > 12
 }
 
+spec fn is_never_crowded_below(plant: Plant, order: Order, batches: Int) -> Bool {
+  every fewer: BatchNumber { fewer >= batches or not is_crowded_in(plant, order, fewer) }
+}
+
 // Whether each batch's part of a weight is too light for every allowed scale, and less than a hand
 // step.
 spec fn is_unweighable(plant: Plant, allowed: [Scale], weight: Int, batches: Int) -> Bool {
