@@ -55,9 +55,9 @@
 - A weight that's too much for one load is split into equal loads. Each load takes one of the card's
   dosing steps. So does a hand addition, whose loads are at most 65,535 hand steps.
 - The starter is dosed first, and then the ingredients as the order lists them.
-- An order is refused if its recipe has over 12 things to dose, or it needs over 65,535 batches. So
-  it is if, in any count of batches that's tried, a dose is too light for every scale that may take
-  it and less than one hand step.
+- An order is refused if its recipe has over 12 things to dose, or it needs over 65,535 batches.
+  It's also refused if, in any count of batches that's tried, a dose is too light for every scale
+  that may take it and less than one hand step.
 - A count is passed over if it overfills the bowl, top-ups included, or needs over 12 dosing steps
   even without them. In any other count, the order is refused if top-ups make over 12 things to
   dose, so batches aren't added just to lose a 13th thing. For a 13th load, the fewest batches that

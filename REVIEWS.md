@@ -1,4 +1,6 @@
 # Reviews
+The bug below has been fixed, and the owner has settled cases 1 to 7. README.md and NOTES.md say what
+holds today.
 
 ## 2027-01-06, at d776d9e: no bug found
 Everything was tried through the built program.

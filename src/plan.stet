@@ -127,13 +127,13 @@ pub fn make(plant: Plant, order: Order) -> Plan {
   fail Problem.too_many_batches
 }
 
-// Here and below, only the first batch has to be tested, since it has the largest share of every
-// line.
 fn Plan.fits_bowl(self, plant: Plant) -> Bool {
   claim result == @never_overfills(plant)
 
   weight = @sum_lines(line => line.steps.ceil_div(@batches) * line.scale.step())
   prove weight == @batch_weight(1)
+
+  // Only the first batch has to be tested, since it has the largest share of every line.
   prove every number in 1..=@batches { @batch_weight(number) <= weight } by {
     @first_is_largest(number)
   }
