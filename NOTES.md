@@ -1,11 +1,5 @@
 # Notes
 
-## Open questions
-- **Should a top-up that's too light refuse an order in a count of batches that's passed over?** It
-  does, like any dose under one hand step, since only the refusal for over 12 things waits for a
-  count that could be used. That's why rule 12 says "too many". More batches only make a dose
-  lighter, so waiting would only help where they also move the starter to another scale.
-
 ## Rules that must always hold
 1. No batch is more than the bowl holds.
 2. The flour and water in the starter count exactly once.
@@ -57,7 +51,8 @@
 - The starter is dosed first, and then the ingredients as the order lists them.
 - An order is refused if its recipe has over 12 things to dose, or it needs over 65,535 batches.
   It's also refused if, in any count of batches that's tried, a dose is too light for every scale
-  that may take it and less than one hand step.
+  that may take it and less than one hand step. That goes for a top-up too, and for a count that
+  would have been passed over.
 - A count is passed over if it overfills the bowl, top-ups included, or needs over 12 dosing steps
   even without them. In any other count, the order is refused if top-ups make over 12 things to
   dose, so batches aren't added just to lose a 13th thing. For a 13th load, the fewest batches that
