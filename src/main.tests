@@ -20,6 +20,14 @@ fn with_tool(scene: fn()) {
   })
 }
 
+// Each file in src/sheets/ is all that one of these tests expects to be printed.
+const sheets = embed "sheets/"
+
+fn printed(name: Str) -> CommandResult {
+  (_, sheet) = sheets.first_where(((file, _)) => file == name) else panic("no such sheet")
+  CommandResult { stdout: sheet.utf8_lossy() }
+}
+
 fn refused(exit_code: u8, message: Str) -> CommandResult {
   CommandResult { exit_code, stderr: "batchcards: {message}\n" }
 }
@@ -35,9 +43,9 @@ fn run_edited(from: Str, to: Str) -> CommandResult {
 
 test "the sheet is printed, and the cards are saved if asked for" with scenarios {
   with_tool(() => {
-    printed = CommandResult { stdout: order_sheet.utf8_lossy() }
-    expect run_command("plant order") == printed
-    expect run_command("plant order --out cards") == printed
+    with_sheet = CommandResult { stdout: order_sheet.utf8_lossy() }
+    expect run_command("plant order") == with_sheet
+    expect run_command("plant order --out cards") == with_sheet
 
     planned = plan.make(sample_plant(), sample_order())
     expect read_file_bytes("cards")
@@ -949,10 +957,97 @@ test "a shortage of under half a gram is shown to the milligram" with scenarios 
   })
 }
 
+// An ingredient that's all in the starter.
+fn all_in_starter(code: Int, name: Str, percent: Str) -> Text {
+  "\{\"code\": {code}, \"name\": \"{name}\", \"percent\": {percent}, \"in_starter\": {percent}}"
+}
+
+// Adds ingredients after the ascorbic acid, which is the last of the sample order's.
+fn adding(order: Str, ingredients: [Text]) -> Text {
+  edited(order, "0.004}", "0.004}, " + ingredients.join(", "))
+}
+
+test "the table by scale has the top-ups, but not one that's left out" with scenarios {
+  with_tool(() => {
+    traces = [all_in_starter(31, "yeast", "0.05"), all_in_starter(32, "malt", "0.0001")]
+    write_file("order", adding(crowded_order("60", ""), traces))
+    expect run_command("plant order --by-scale") == printed("top_ups_by_scale.txt")
+  })
+}
+
+test "a refusal for top-ups doesn't count or name one that's left out" with scenarios {
+  with_tool(() => {
+    traces = [all_in_starter(32, "malt", "0.0001"), all_in_starter(31, "yeast", "0.05")]
+    write_file("order", adding(crowded_order("60", "abcdefg"), traces))
+    too_many = "14 ingredients have to be dosed, but a card has 12 dosing steps"
+    expect run_command("plant order")
+      == refused(1, "{too_many}: short of levain, topping up rye flour, yeast")
+  })
+}
+
+test "a tub that's almost empty brings none of a trace, and the sheet warns of it" with scenarios {
+  with_tool(() => {
+    write_file("plant", edited(plant_json, `"hand_step_g": 0.1`, `"hand_step_g": 1`))
+    write_file("order", adding(crowded_order("0.003", ""), [all_in_starter(31, "yeast", "0.0001")]))
+    expect run_command("plant order") == printed("almost_empty_tub.txt")
+  })
+}
+
+const no_scales_json = """
+  \{"bowl_kg": 40, "hand_step_g": 0.1, "hand_max_kg": null, "bowl_min_kg": null, "scales": []}
+  """
+
+const hand_json = """
+  \{"product": "HAND-1", "dough_kg": 17.2,
+    "starter": \{"code": 90, "name": "levain", "have_kg": null}, "ingredients": [
+    \{"code": 1, "name": "flour", "flour": true, "percent": 100, "in_starter": 10},
+    \{"code": 10, "name": "water", "percent": 70, "in_starter": 10},
+    \{"code": 20, "name": "salt", "percent": 2}]}
+  """
+
+test "with no scales it's all added by hand, and a null counts as left out" with scenarios {
+  with_tool(() => {
+    write_file("plant", no_scales_json)
+    write_file("order", hand_json)
+    expect run_command("plant order --by-scale") == printed("no_scales.txt")
+  })
+}
+
+const brim_json = """
+  \{"product": "BRIM", "dough_kg": 320, "ingredients": [
+    \{"code": 1, "name": "flour", "flour": true, "percent": 100},
+    \{"code": 10, "name": "water", "percent": 65},
+    \{"code": 20, "name": "salt", "percent": 2}]}
+  """
+
+test "a leftover step takes a third batch, and the first of two equal scales wins" with scenarios {
+  with_tool(() => {
+    bench = `{"number": 9, "name": "bench", "step_g": 1, "min_kg": 0.05, "max_kg": 4}`
+    write_file("plant", edited(plant_json, `"max_kg": 40}`, `"max_kg": 40}, ` + bench))
+    write_file("order", brim_json)
+    expect run_command("plant order") == printed("leftover_step.txt")
+  })
+}
+
+const flour_json = """
+  \{"product": "MANY", "dough_kg": 65536, "ingredients": [
+    \{"code": 1, "name": "flour", "flour": true, "percent": 100}]}
+  """
+
+test "one batch more than cards can number exits with 1" with scenarios {
+  with_tool(() => {
+    write_file("plant", edited(plant_json, "160", "1"))
+    write_file("order", flour_json)
+    expect run_command("plant order")
+      == refused(1, "the order needs more than the 65535 batches that cards can number")
+  })
+}
+
 test "bad input exits with 2" with scenarios {
   with_tool(() => {
     expect run_command("plant x") == refused(2, "x: no such file or folder")
     expect run_edited("95", "90") == refused(2, "edited: the flours must add up to 100 percent")
+    expect run_edited("95", "94") == refused(2, "edited: the flours must add up to 100 percent")
     expect run_edited(`"code": 20`, `"code": 0`)
       == refused(2, "edited: ingredients[3].code: must be 1 to 4095")
     expect run_command("plant").exit_code == 2
@@ -965,6 +1060,7 @@ test "bad input exits with 2" with scenarios {
 
 test "the cards never overwrite an input" with scenarios {
   with_tool(() => {
+    expect run_command("plant order --out order") == refused(2, "--out would overwrite order")
     expect run_command("plant order -o ./order") == refused(2, "--out would overwrite order")
     expect run_command("plant order -o plant") == refused(2, "--out would overwrite plant")
     expect read_file_bytes("order") == order_json and read_file_bytes("plant") == plant_json
