@@ -104,6 +104,13 @@ pub spec fn Order.is_starter_on_target(self, starter: Int, step: Int) -> Bool {
   0 <= target - starter * @dough_percent() < step * @dough_percent()
 }
 
+// How many things the recipe has to dose, before any top-ups.
+pub fn Order.things_to_dose(self) -> Int {
+  claim result == @dosed_count()
+
+  @ingredients.count(item => not item.is_all_in_starter()) + if @starter is none { 0 } else { 1 }
+}
+
 // The whole dough and the starter, in the units of a Percent.
 pub fn Order.dough_parts(self) -> Int { @ingredients.sum(item => item.percent.units) }
 pub fn Order.starter_parts(self) -> Int { @ingredients.sum(item => item.in_starter.units) }
@@ -193,19 +200,30 @@ proof fn starter_leaves_enough(
     >= dough * (part - held) / parts
 }
 
+// A starter that isn't above the recipe's weight brings no more of an ingredient than is ordered.
+pub proof fn Order.never_oversupplies(self, item: Ingredient, starter: Int) {
+  require @ingredients.has(item) and 0 <= starter <= @starter_needed()
+  claim @fresh_needed(item, starter) >= 0
+
+  @has_parts(item)
+  starter_leaves_enough(
+    @dough_kg.units,
+    item.percent.units,
+    @dough_percent(),
+    starter,
+    item.in_starter.units,
+    max(@starter_percent(), 1),
+  )
+}
+
 // Rounding a fresh weight down to whole steps leaves its ingredient within one step.
-pub proof fn Order.rounds_fresh(
-  self,
-  item: Ingredient,
-  exact: Int,
-  rounded: Int,
-  starter: Int,
-  step: Int,
-) {
-  require @ingredients.has(item)
-    and @is_on_target(item, exact, starter, 1)
-    and 0 <= exact - rounded < step
+pub proof fn Order.rounds_fresh(self, item: Ingredient, rounded: Int, starter: Int, step: Int) {
+  require @ingredients.has(item) and 0 <= starter <= @starter_needed()
+  require 0 <= @fresh_needed(item, starter) - rounded < step
   claim @is_on_target(item, rounded, starter, step)
+
+  @has_parts(item)
+  prove @is_on_target(item, @fresh_needed(item, starter), starter, 1)
 }
 
 // An ingredient that's all in the starter is off by no more than the starter is.

@@ -2,18 +2,23 @@
 part plan_terms
 
 import ./card { BatchNumber, Card, Dose, IngredientCode, Product, max_batches, max_doses }
-import ./order { Ingredient, Order, Parts }
+import ./order { Ingredient, Order }
 import ./plant { Plant, Scale }
 import ./shares
 import ./weights { Milligrams }
 
-// What's weighed of one ingredient. It's rounded once for the whole order and then shared out, so
-// the error doesn't grow with the number of batches.
-pub data Line { code: IngredientCode, name: Text, scale: Scale, steps: Size }
+pub type StepCount = Size where it >= 1
 
-// `fresh` has a line for each ingredient of the order. One that's all in the starter, and isn't
-// topped up, has no steps and the starter's scale.
+// What's weighed of the starter or of one ingredient. It's rounded once for the whole order and
+// then shared out, so the error doesn't grow with the number of batches. A top-up is the line of an
+// ingredient that the recipe has only in the starter, when the dosed starter brings too little.
+pub data Line { code: IngredientCode, name: Text, scale: Scale, steps: StepCount, is_top_up: Bool }
+
+// `fresh` has a line for each ingredient that's weighed fresh, as the order lists them.
 pub data Plan { product: Product, batches: BatchNumber, starter: Line?, fresh: List<Line> }
+
+// The weight that the whole order needs of one thing, and the scales that may take it.
+data Need { code: IngredientCode, name: Str, weight: Milligrams, allowed: [Scale], is_top_up: Bool }
 
 // The scales that may take the starter, and each ingredient of the order. They're the same for any
 // number of batches, so they're only looked up once.
@@ -41,12 +46,16 @@ fn Line.doses(self, number: BatchNumber, batches: BatchNumber) -> List<Dose> {
   claim result.size == @loads_in(number, batches)
   claim every dose in result { @has_load(dose) }
 
-  if @steps == 0 { return [] }
   loads = @scale.loads(shares.share(@steps, batches, number - 1))
   loads.map(steps => Dose { ingredient: @code, scale: @scale.number, steps })
 }
 
 pub fn Plan.starter_weight(self) -> Int { @starter?.weight() else 0 }
+
+// What's weighed fresh of an ingredient, which is nothing if it only comes in the starter.
+pub fn Plan.fresh_dosed(self, code: IngredientCode) -> Int {
+  @fresh.first_where(line => line.code == code)?.weight() else 0
+}
 
 // The lines in the order in which they're dosed.
 pub fn Plan.lines(self) -> List<Line> {
@@ -88,9 +97,7 @@ pub fn make(plant: Plant, order: Order) -> Plan {
   }
 
   // Nor does it add batches just to lose a 13th thing to dose.
-  claim if succeeds and order.lacks_starter() {
-    is_never_crowded_below(plant, order, result.batches)
-  }
+  claim if succeeds { is_never_crowded_below(plant, order, result.batches) }
 
   // An order is only refused for a reason that's true.
   claim if order.dosed_count() > 12 { fails :too_many_ingredients(_) }
@@ -101,26 +108,26 @@ pub fn make(plant: Plant, order: Order) -> Plan {
     needs_at_least(plant, order, batches) and has_trace(plant, order, name, batches)
   }
 
-  fresh_count = order.ingredients.count(ingredient => not ingredient.is_all_in_starter())
-  count = fresh_count + if order.starter is none { 0 } else { 1 }
-  if count > max_doses { fail Problem.too_many_ingredients(count) }
+  in_recipe = order.things_to_dose()
+  if in_recipe > max_doses { fail Problem.too_many_ingredients(in_recipe) }
 
   allowed = allowed_for(plant, order)
-  is_short = order.short_starter() is not none
   for batches in order.dough_kg.units.ceil_div(plant.bowl_kg.units)..=max_batches {
     // Every count is tried in turn, since the best scales change with it.
     invariant needs_at_least(plant, order, batches)
-    invariant not is_short or is_never_crowded_below(plant, order, batches)
+    invariant is_never_crowded_below(plant, order, batches)
 
     plan = in_batches(plant, order, allowed, batches)
     if not plan.fits_bowl(plant) { continue }
-    if plan.fits_card() { return plan }
+    if plan.fits_card(with_top_ups: true) { return plan }
 
     // If nothing but top-ups is in the way, more batches would only help by making them too light.
-    things = 1 + plan.fresh.count(line => line.steps > 0)
-    if is_short and things > max_doses and plan.fits_card_without_top_ups(order) {
-      starter = order.starter else panic("only a starter can be short")
-      fail Problem.too_many_top_ups(things, starter.name, plan.top_up_names(order))
+    things = in_recipe + plan.fresh.count(line => line.is_top_up)
+    if plan.starter is some(starter)
+        and things > max_doses
+        and plan.fits_card(with_top_ups: false) {
+      top_ups = plan.fresh.filter(line => line.is_top_up).map(line => line.name)
+      fail Problem.too_many_top_ups(things, starter.name, top_ups)
     }
   }
 
@@ -141,45 +148,21 @@ fn Plan.fits_bowl(self, plant: Plant) -> Bool {
   weight <= plant.bowl_kg.units
 }
 
-fn Plan.fits_card(self) -> Bool {
-  claim result == @fits_on_cards()
+fn Plan.fits_card(self, with_top_ups: Bool) -> Bool {
+  claim result == if with_top_ups { @fits_on_cards() } else { @fits_on_cards_without_top_ups() }
 
-  dose_count = @sum_lines(line => line.most_loads(@batches))
-  prove dose_count == @dose_count(1)
-  prove every number in 1..=@batches { @dose_count(number) <= dose_count } by {
+  dose_count = @sum_lines(line => {
+    if with_top_ups or not line.is_top_up { line.most_loads(@batches) } else { 0 }
+  })
+
+  prove dose_count == if with_top_ups { @dose_count(1) } else { @recipe_loads(1) }
+  prove every number in 1..=@batches {
+    @dose_count(number) <= @dose_count(1) and @recipe_loads(number) <= @recipe_loads(1)
+  } by {
     @first_is_largest(number)
   }
 
   dose_count <= max_doses
-}
-
-fn Plan.fits_card_without_top_ups(self, order: Order) -> Bool {
-  proved require @fresh.size == order.ingredients.size
-  claim result == @fits_on_cards_without_top_ups(order)
-
-  var dose_count = @starter?.most_loads(@batches) else 0
-  for at, item in order.ingredients {
-    invariant dose_count == @recipe_loads(order, 1, at)
-
-    if not item.is_all_in_starter() { dose_count += @fresh[at].most_loads(@batches) }
-  }
-
-  prove every number in 1..=@batches {
-    @recipe_loads(order, number, @fresh.size) <= dose_count
-  } by {
-    @first_has_most_recipe_loads(order, number, @fresh.size)
-  }
-
-  dose_count <= max_doses
-}
-
-fn Plan.top_up_names(self, order: Order) -> List<Text> {
-  var names = List<Text>()
-  for at, item in order.ingredients {
-    if item.is_all_in_starter() and @fresh[at].steps > 0 { names.push(item.name) }
-  }
-
-  names
 }
 
 fn allowed_for(plant: Plant, order: Order) -> Allowed {
@@ -212,104 +195,98 @@ fn in_batches(plant: Plant, order: Order, allowed: Allowed, batches: BatchNumber
     every line in result.all_lines() { line.is_well_placed(plant, order, result.batches) }
   }
 
-  in_recipe = order.starter_weight()
-  target = order.short_starter() else in_recipe
-  starter =
-    order.starter.map(it => weigh(plant, allowed.starter, it.code, it.name, target, batches))
+  claim if succeeds { result.counts_top_ups(order) }
 
-  // Rounding takes off less than a step, and only a shortage can take off more.
-  falls_short = starter is some(line) and in_recipe - line.weight() >= line.scale.step()
-  parts = order.parts()
-  var fresh = List<Line>()
-  for at, item in order.ingredients {
-    fresh.push(
-      fresh_line(plant, order, parts, item, allowed.fresh[at], starter, falls_short, batches)
-    )
-  }
+  starter = order.starter.map(it => {
+    weight = order.short_starter() else order.starter_weight()
+    need = Need { code: it.code, name: it.name, weight, allowed: allowed.starter, is_top_up: false }
+    need.weigh(plant, batches)
+  })
 
-  // Said apart from the ingredients' totals, this keeps the proof of `meets` short.
-  prove if starter is some(line) {
-    order.is_starter_on_target(milligrams(line), line.scale.step_g.units)
-  }
-
-  Plan { product: order.product, batches, starter, fresh }
+  fresh = fresh_lines(plant, order, allowed, starter, batches)
+  plan = Plan { product: order.product, batches, starter, fresh }
+  proof plan.lines_meet_order(plant, order)
+  plan
 }
 
-fn fresh_line(
+// Weighs what the dosed starter doesn't bring of each ingredient.
+fn fresh_lines(
   plant: Plant,
   order: Order,
-  parts: Parts,
-  item: Ingredient,
-  allowed: [Scale],
+  allowed: Allowed,
   starter: Line?,
-  falls_short: Bool,
   batches: BatchNumber,
-) -> Line {
-  proved require parts.are_of(order) and order.ingredients.has(item)
-  proved require allowed == plant.allowed_scales(order, item.code)
-  proved require starter?.code == order.starter?.code
-  proved require if starter is some(line) {
-    line.weighs_starter(plant, order, batches) and falls_short == line.falls_short(order)
-  }
-
+) -> List<Line> {
+  proved require allowed.is_for(plant, order) and starter?.code == order.starter?.code
+  proved require if starter is some(line) { line.weighs_starter(plant, order, batches) }
   claim if fails problem {
     problem is :too_light(name, count)
       and count == batches
       and has_trace(plant, order, name, batches)
   }
 
-  claim if succeeds { result.tops_up(plant, order, item, starter, batches) }
-  claim if succeeds { result.meets(order, item, starter) }
-  claim if succeeds { result.is_well_placed(plant, order, batches) }
-
-  if starter is some(carrier) and item.is_all_in_starter() and not falls_short {
-    proof order.rounds_starter(item, milligrams(starter), carrier.scale.step_g.units)
-    return unweighed(item, carrier)
+  claim if succeeds {
+    are_fresh_lines(result, plant, order, order.ingredients, starter, batches)
   }
 
-  starter_weight = starter?.weight() else 0
-  weight = order.fresh_weight(parts, item, starter_weight)
-  line = weigh(plant, allowed, item.code, item.name, weight, batches) catch problem {
-    // A top-up that's too light to weigh isn't missed, if it's within a step of the starter's.
-    if starter is some(carrier) and item.is_all_in_starter() and weight < carrier.scale.step() {
-      return unweighed(item, carrier)
+  parts = order.parts()
+  dosed = starter?.weight() else 0
+  shortfall = order.starter_weight() - dosed
+  var lines = List<Line>()
+  for at, item in order.ingredients {
+    invariant are_fresh_lines(lines, plant, order, order.ingredients[..at], starter, batches)
+
+    need = Need {
+      code: item.code,
+      name: item.name,
+      weight: order.fresh_weight(parts, item, dosed),
+      allowed: allowed.fresh[at],
+      is_top_up: item.is_all_in_starter(),
     }
 
-    fail problem
+    if need.is_top_up
+        and starter is some(line)
+        and not need.is_worth_topping_up(plant, shortfall, line.scale.step(), batches) {
+      continue
+    }
+
+    lines.push(need.weigh(plant, batches))
   }
 
-  proof order.rounds_fresh(item, weight, milligrams(line), starter_weight, line.scale.step_g.units)
-  line
+  lines
 }
 
-// The line of an ingredient that only comes in the starter.
-fn unweighed(item: Ingredient, starter: Line) -> Line {
-  Line { code: item.code, name: item.name, scale: starter.scale, steps: 0 }
+// Rounding leaves the starter less than a step under the recipe's weight, and only a shortage can
+// take off more. Even then, less than that step isn't missed if it's too light to weigh.
+fn Need.is_worth_topping_up(
+  self,
+  plant: Plant,
+  starter_shortfall: Int,
+  starter_step: Int,
+  batches: BatchNumber,
+) -> Bool {
+  starter_shortfall >= starter_step
+    and (@weight >= starter_step or plant.can_weigh(@allowed, @weight, batches))
 }
 
 // This rounds down, so the starter never brings more of an ingredient than the recipe has.
-fn weigh(
-  plant: Plant,
-  allowed: [Scale],
-  code: IngredientCode,
-  name: Str,
-  weight: Milligrams,
-  batches: BatchNumber,
-) -> Line {
-  proved require every scale in allowed { plant.scales.has(scale) }
-  claim fails == is_unweighable(plant, allowed, weight, batches)
+fn Need.weigh(self, plant: Plant, batches: BatchNumber) -> Line {
+  proved require every scale in @allowed { plant.scales.has(scale) }
+  claim fails == is_unweighable(plant, @allowed, @weight, batches)
   claim if fails problem {
-    problem is :too_light(what, count) and what == name and count == batches
+    problem is :too_light(name, count) and name == @name and count == batches
   }
 
   claim if succeeds {
-    result.code == code and result.weighs(plant, allowed, weight, batches)
+    result.code == @code
+      and result.is_top_up == @is_top_up
+      and result.weighs(plant, @allowed, @weight, batches)
   }
 
-  claim if succeeds { result.is_placed_among(plant, allowed, batches) }
+  claim if succeeds { result.is_placed_among(plant, @allowed, batches) }
 
-  scale = plant.scale_for(allowed, weight, batches)
-  if not scale.can_weigh(weight, batches) { fail Problem.too_light(name, batches) }
-  proof stays_heavy_enough(weight, scale.min_kg.units, scale.step_g.units, batches)
-  Line { code, name, scale, steps: weight / scale.step() }
+  scale = plant.scale_for(@allowed, @weight, batches)
+  if not scale.can_weigh(@weight, batches) { fail Problem.too_light(@name, batches) }
+  proof stays_heavy_enough(@weight, scale.min_kg.units, scale.step_g.units, batches)
+  Line { code: @code, name: @name, scale, steps: @weight / scale.step(), is_top_up: @is_top_up }
 }

@@ -156,16 +156,16 @@ fn poolish_order() -> Order {
 }
 
 test "yeast is topped up if it can be weighed, though less than a starter's step is missing" {
-  expect make(sample_plant(), having(poolish_order(), 30_000_000)).fresh[2].weight() == 10_000
-  expect make(sample_plant(), having(poolish_order(), 39_820_000)).fresh[2].weight() == 200
+  expect make(sample_plant(), having(poolish_order(), 30_000_000)).fresh_dosed(3) == 10_000
+  expect make(sample_plant(), having(poolish_order(), 39_820_000)).fresh_dosed(3) == 200
 }
 
 test "a top-up that's too light to weigh is left out, unless a starter's step is missing" {
-  expect make(sample_plant(), having(poolish_order(), 39_840_000)).fresh[2].steps == 0
+  expect make(sample_plant(), having(poolish_order(), 39_840_000)).fresh_dosed(3) == 0
 
   // The poolish is weighed in steps of 20 g, and half of it has 20 g of yeast.
   coarse = Plant { ..sample_plant(), hand_step_g: 50 }
-  expect make(coarse, having(poolish_order(), 20_040_000)).fresh[2].steps == 0
+  expect make(coarse, having(poolish_order(), 20_040_000)).fresh_dosed(3) == 0
   expect make(coarse, having(poolish_order(), 20_020_000)) fails :too_light("yeast", 2)
 }
 

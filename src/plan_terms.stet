@@ -18,8 +18,7 @@ spec fn Line.loads_in(self, number: Int, batches: Int) -> Int {
 
 // Whether the dose is of this line's ingredient, on its scale and within that scale's range.
 spec fn Line.has_load(self, dose: Dose) -> Bool {
-  @steps > 0
-    and dose.ingredient == @code
+  dose.ingredient == @code
     and dose.scale == @scale.number
     and @scale.min_kg.units <= dose.steps * @scale.step_g.units <= @scale.max_kg.units
 }
@@ -69,11 +68,19 @@ spec fn Line.is_rounded_from(self, weight: Int) -> Bool {
   0 <= weight - @steps * @scale.step_g.units < @scale.step_g.units
 }
 
-spec fn Line.meets(self, order: Order, item: Ingredient, starter: Line?) -> Bool {
-  step = @scale.step_g.units
-  @code == item.code
-    and order.is_on_target(item, milligrams(self), milligrams(starter), step)
-    and (@steps > 0 or (item.in_starter == item.percent and starter?.scale == @scale))
+// Whether the ingredient's total is within a step of its target. That's a step of its own line's
+// scale, or of the starter's if it's all in the starter and has no line.
+spec fn Plan.meets_target(self, order: Order, item: Ingredient) -> Bool {
+  if any line in @fresh { line.code == item.code } {
+    every line in @fresh {
+      line.code != item.code
+        or order.is_on_target(item, milligrams(line), milligrams(@starter), line.scale.step_g.units)
+    }
+  } else {
+    item.in_starter == item.percent
+      and @starter is some(starter)
+      and order.is_on_target(item, 0, milligrams(starter), starter.scale.step_g.units)
+  }
 }
 
 // Whether the starter's total is within a step of its target, and so is every ingredient's, fresh
@@ -83,8 +90,7 @@ spec fn Plan.meets(self, order: Order) -> Bool {
     and @starter?.code == order.starter?.code
     and (@starter is not some(line)
       or order.is_starter_on_target(milligrams(line), line.scale.step_g.units))
-    and @fresh.size == order.ingredients.size
-    and every at in 0..@fresh.size { @fresh[at].meets(order, order.ingredients[at], @starter) }
+    and every item in order.ingredients { @meets_target(order, item) }
 }
 
 spec fn Plan.never_overfills(self, plant: Plant) -> Bool {
@@ -95,21 +101,19 @@ spec fn Plan.fits_on_cards(self) -> Bool {
   every number in 1..=@batches { @dose_count(number) <= 12 }
 }
 
-// The dosing steps that a batch takes for the starter and the first `count` ingredients, leaving
-// out top-ups.
-spec fn Plan.recipe_loads(self, order: Order, number: Int, count: Int) -> Int {
-  (if @starter is some(line) { line.loads_in(number, @batches) } else { 0 })
-    + range_list(0, min(count, @fresh.size)).sum(at => {
-      if order.ingredients.get(at) is some(item) and item.in_starter < item.percent {
-        @fresh[at].loads_in(number, @batches)
-      } else {
-        0
-      }
-    })
+// The dosing steps that a batch takes, leaving out top-ups.
+spec fn Plan.recipe_loads(self, number: Int) -> Int {
+  @all_lines().sum(line => if line.is_top_up { 0 } else { line.loads_in(number, @batches) })
 }
 
-spec fn Plan.fits_on_cards_without_top_ups(self, order: Order) -> Bool {
-  every number in 1..=@batches { @recipe_loads(order, number, @fresh.size) <= 12 }
+spec fn Plan.fits_on_cards_without_top_ups(self) -> Bool {
+  every number in 1..=@batches { @recipe_loads(number) <= 12 }
+}
+
+// Whether the lines are the recipe's things to dose and the top-ups, which take a shortage.
+spec fn Plan.counts_top_ups(self, order: Order) -> Bool {
+  top_ups = @fresh.count(line => line.is_top_up)
+  @all_lines().size == order.dosed_count() + top_ups and (top_ups == 0 or order.lacks_starter())
 }
 
 spec fn bowls_needed(plant: Plant, order: Order) -> Int {
@@ -143,8 +147,8 @@ spec fn is_crowded_in(plant: Plant, order: Order, batches: BatchNumber) -> Bool 
     and allowed_for(plant, order) returns _
     and in_batches(plant, order, allowed_for(plant, order), batches) returns plan
     and plan.never_overfills(plant)
-    and plan.fits_on_cards_without_top_ups(order)
-    and 1 + plan.fresh.count(line => line.steps > 0) > 12
+    and plan.fits_on_cards_without_top_ups()
+    and plan.all_lines().size > 12
 }
 
 spec fn is_never_crowded_below(plant: Plant, order: Order, batches: Int) -> Bool {
@@ -191,6 +195,7 @@ spec fn has_trace(plant: Plant, order: Order, name: Str, batches: Int) -> Bool {
 // Whether it's the starter, or all that we have of it, in whole steps of the best scale.
 spec fn Line.weighs_starter(self, plant: Plant, order: Order, batches: Int) -> Bool {
   order.starter?.code == @code
+    and not @is_top_up
     and @weighs(plant, plant.allowed_scales(order, @code), order.starter_to_dose(), batches)
 }
 
@@ -231,12 +236,11 @@ pub spec fn Line.is_well_placed(self, plant: Plant, order: Order, batches: Int) 
 // Whether it's on one of the allowed scales, or else by hand and too light for all of them.
 spec fn Line.is_placed_among(self, plant: Plant, allowed: [Scale], batches: Int) -> Bool {
   is_too_light = every scale in allowed { milligrams(self) < scale.min_kg.units * batches }
-  @steps == 0
-    or if is_too_light {
-      @scale.number == 0 and @scale.step_g == plant.hand_step_g
-    } else {
-      allowed.has(@scale)
-    }
+  if is_too_light {
+    @scale.number == 0 and @scale.step_g == plant.hand_step_g
+  } else {
+    allowed.has(@scale)
+  }
 }
 
 // Whether it's this weight in whole steps of the best scale, with enough for a load in every batch.
@@ -246,8 +250,21 @@ spec fn Line.weighs(self, plant: Plant, allowed: [Scale], weight: Int, batches: 
     and milligrams(self) >= @scale.min_kg.units * batches
 }
 
-// Whether it weighs what the starter doesn't bring of an ingredient, if there's any.
-spec fn Line.tops_up(
+// Whether some of an ingredient is to be weighed fresh, beside this starter.
+spec fn is_weighed_fresh(
+  plant: Plant,
+  order: Order,
+  item: Ingredient,
+  starter: Line?,
+  batches: Int,
+) -> Bool {
+  item.in_starter < item.percent
+    or starter is not some(line)
+    or line.needs_top_up(plant, order, item, batches)
+}
+
+// Whether it weighs what the starter doesn't bring of an ingredient.
+spec fn Line.weighs_fresh(
   self,
   plant: Plant,
   order: Order,
@@ -255,26 +272,31 @@ spec fn Line.tops_up(
   starter: Line?,
   batches: Int,
 ) -> Bool {
-  if item.in_starter == item.percent
-      and starter is some(carrier)
-      and not carrier.needs_top_up(plant, order, item, batches) {
-    @steps == 0
-  } else {
-    @weighs(
-      plant,
-      plant.allowed_scales(order, item.code),
-      order.fresh_needed(item, milligrams(starter)),
-      batches,
-    )
+  missing = order.fresh_needed(item, milligrams(starter))
+  @code == item.code
+    and @is_top_up == (item.in_starter == item.percent)
+    and @weighs(plant, plant.allowed_scales(order, item.code), missing, batches)
+}
+
+// Whether there's a line for each of these ingredients that's to be weighed fresh, in their order,
+// and no other.
+spec fn are_fresh_lines(
+  lines: [Line],
+  plant: Plant,
+  order: Order,
+  items: [Ingredient],
+  starter: Line?,
+  batches: Int,
+) -> Bool {
+  weighed = items.filter(item => is_weighed_fresh(plant, order, item, starter, batches))
+  lines.size == weighed.size and every at, line in lines {
+    line.weighs_fresh(plant, order, weighed[at], starter, batches)
   }
 }
 
 spec fn Plan.is_on_best_scales(self, plant: Plant, order: Order) -> Bool {
   (@starter is not some(line) or line.weighs_starter(plant, order, @batches))
-    and @fresh.size == order.ingredients.size
-    and every at in 0..@fresh.size {
-      @fresh[at].tops_up(plant, order, order.ingredients[at], @starter, @batches)
-    }
+    and are_fresh_lines(@fresh, plant, order, order.ingredients, @starter, @batches)
 }
 
 // What `make` claims of every plan that it returns.
@@ -295,16 +317,82 @@ proof fn stays_heavy_enough(weight: Int, least: Int, step: Int, batches: Int) {
 proof fn Plan.first_is_largest(self, number: Int) {
   require number >= 1
   claim @batch_weight(number) <= @batch_weight(1)
-  claim @dose_count(number) <= @dose_count(1)
+  claim @dose_count(number) <= @dose_count(1) and @recipe_loads(number) <= @recipe_loads(1)
 
   prove every line in @all_lines() {
     line.loads_in(number, @batches) <= line.loads_in(1, @batches)
   }
 }
 
-proof fn Plan.first_has_most_recipe_loads(self, order: Order, number: Int, count: Int) {
-  require number >= 1 and count <= @fresh.size
-  claim @recipe_loads(order, number, count) <= @recipe_loads(order, 1, count)
+// Lines that are weighed as they should be leave every total within a step of its target.
+proof fn Plan.lines_meet_order(self, plant: Plant, order: Order) {
+  require @product == order.product and @starter?.code == order.starter?.code
+  require @is_on_best_scales(plant, order)
+  claim @meets(order)
 
-  if count > 0 { @first_has_most_recipe_loads(order, number, count - 1) }
+  prove every item in order.ingredients { @meets_target(order, item) } by {
+    @lines_meet_target(plant, order, item)
+  }
+}
+
+proof fn Plan.lines_meet_target(self, plant: Plant, order: Order, item: Ingredient) {
+  require @starter?.code == order.starter?.code and @is_on_best_scales(plant, order)
+  require order.ingredients.has(item)
+  claim @meets_target(order, item)
+
+  starter = milligrams(@starter)
+  @finds_line(plant, order, item)
+  if @fresh.first_where(line => line.code == item.code) is some(found) {
+    prove every line in @fresh { line.code != item.code or line == found } by {
+      @fresh_codes_differ(plant, order)
+    }
+
+    order.rounds_fresh(item, milligrams(found), starter, found.scale.step_g.units)
+  } else if @starter is some(line) {
+    if line.falls_short(order) {
+      order.never_oversupplies(item, starter)
+      order.rounds_fresh(item, 0, starter, line.scale.step_g.units)
+    } else {
+      order.rounds_starter(item, starter, line.scale.step_g.units)
+    }
+  }
+}
+
+// An ingredient's code finds its line, if it's to have one, and no other.
+proof fn Plan.finds_line(self, plant: Plant, order: Order, item: Ingredient) {
+  require @is_on_best_scales(plant, order) and order.ingredients.has(item)
+  claim if @fresh.first_where(line => line.code == item.code) is some(line) {
+    line.weighs_fresh(plant, order, item, @starter, @batches)
+  } else {
+    not is_weighed_fresh(plant, order, item, @starter, @batches)
+  }
+
+  order.codes_differ()
+  prove every other in order.ingredients { other.code != item.code or other == item }
+}
+
+pub proof fn Plan.fresh_codes_differ(self, plant: Plant, order: Order) {
+  require @is_on_best_scales(plant, order)
+  claim every a in 0..@fresh.size {
+    every b in 0..a { @fresh[a].code != @fresh[b].code }
+  }
+
+  order.codes_differ()
+  filter_keeps_codes_apart(
+    order.ingredients,
+    item => is_weighed_fresh(plant, order, item, @starter, @batches),
+  )
+}
+
+spec fn have_own_codes(items: [Ingredient]) -> Bool {
+  every a in 0..items.size {
+    every b in 0..a { items[a].code != items[b].code }
+  }
+}
+
+proof fn filter_keeps_codes_apart(items: [Ingredient], keep: fn(Ingredient) -> Bool) {
+  require have_own_codes(items)
+  claim have_own_codes(items.filter(keep))
+
+  if items.size > 0 { filter_keeps_codes_apart(items[..items.size - 1], keep) }
 }

@@ -145,6 +145,12 @@ pub fn Plant.hand(self) -> Scale {
   }
 }
 
+// Whether each batch's part of this weight is heavy enough for one of these scales, or for the
+// hand.
+pub fn Plant.can_weigh(self, allowed: [Scale], weight: Milligrams, batches: BatchNumber) -> Bool {
+  allowed.any(scale => scale.can_weigh(weight, batches)) or @hand().can_weigh(weight, batches)
+}
+
 // Whether it's a person, who weighs anything from one hand step to the most that a dose can count.
 pub spec fn Plant.is_by_hand(self, scale: Scale) -> Bool {
   scale.number == 0

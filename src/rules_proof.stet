@@ -35,9 +35,9 @@ pub proof fn follow_from_plan(plant: Plant, order: Order, plan: Plan, views: [Vi
   }
 }
 
-// Whether each line has a code of its own, and any that's dosed is weighed in this plant.
+// Whether each line has a code of its own, and is weighed in this plant.
 spec fn are_usable(plant: Plant, lines: [Line]) -> Bool {
-  have_own_codes(lines) and every line in lines { line.steps == 0 or has_scale(plant, line.scale) }
+  have_own_codes(lines) and every line in lines { has_scale(plant, line.scale) }
 }
 
 spec fn have_own_codes(lines: [Line]) -> Bool {
@@ -48,8 +48,7 @@ spec fn have_own_codes(lines: [Line]) -> Bool {
 
 // Whether the weighing is one of this line's loads.
 spec fn is_load_of(line: Line, weighing: Weighing) -> Bool {
-  line.steps > 0
-    and weighing.ingredient == line.code
+  weighing.ingredient == line.code
     and weighing.scale == line.scale.number
     and line.scale.min_kg.units <= weighing.milligrams <= line.scale.max_kg.units
 }
@@ -79,6 +78,7 @@ proof fn lines_are_usable(plant: Plant, order: Order, plan: Plan) {
   claim are_usable(plant, plan.all_lines())
 
   order.codes_differ()
+  plan.fresh_codes_differ(plant, order)
 }
 
 proof fn sum_of_one(lines: [Line], at: Int, f: fn(Line) -> Int) {
@@ -164,26 +164,26 @@ proof fn adds_shares(line: Line, batches: Int, views: [View]) {
 proof fn totals_are_on_target(plant: Plant, order: Order, plan: Plan, views: [View]) {
   require plan.is_made_for(plant, order) and are_usable(plant, plan.all_lines())
   require every line in plan.all_lines() { is_delivered(line, views) }
+  require every at, view in views { has_shares(plan, at + 1, view) }
   claim is_on_target(plant, order, views) and fits_tub(order, views)
 
   starter = planning.milligrams(plan.starter)
   starter_code = order.starter?.code else 0
   if plan.starter is some(line) { prove is_weighed_on(plant, views, starter_code, line.scale) }
 
-  prove every at, item in order.ingredients {
-    line = plan.fresh[at]
-    is_weighed_on(
-      plant,
-      views,
-      if item.in_starter == item.percent and total(views, item.code) == 0 {
-        starter_code
-      } else {
-        item.code
-      },
-      line.scale,
-    ) and order.is_on_target(item, total(views, item.code), starter, line.scale.step_g.units)
+  prove every item in order.ingredients {
+    is_inside = item.in_starter == item.percent and total(views, item.code) == 0
+    any scale: Scale {
+      is_weighed_on(plant, views, if is_inside { starter_code } else { item.code }, scale)
+        and order.is_on_target(item, total(views, item.code), starter, scale.step_g.units)
+    }
   } by {
-    prove plan.all_lines().has(plan.fresh[at])
+    if plan.fresh.first_where(line => line.code == item.code) is some(line) {
+      prove plan.all_lines().has(line)
+      prove is_weighed_on(plant, views, item.code, line.scale)
+    } else {
+      prove total(views, item.code) == 0
+    }
   }
 }
 

@@ -44,8 +44,9 @@ fn low_totals(order: Order, plan: Plan) -> Text {
     warn_if_low(edit rows, starter.name, starter.weight(), order.starter_weight())
   }
 
-  for at, ingredient in order.ingredients {
-    total = plan.fresh[at].weight() + order.weight_in_starter(ingredient, plan.starter_weight())
+  for ingredient in order.ingredients {
+    total =
+      plan.fresh_dosed(ingredient.code) + order.weight_in_starter(ingredient, plan.starter_weight())
     warn_if_low(edit rows, ingredient.name, total, order.target(ingredient))
   }
 
@@ -81,8 +82,8 @@ fn doses(plan: Plan, weighings: [Weighing]) -> Text {
 
 fn totals(order: Order, plan: Plan) -> Text {
   var rows: List<List<Text>> = [["Whole order", "fresh", "in starter", "total", "target"]]
-  for at, ingredient in order.ingredients {
-    fresh = plan.fresh[at].weight()
+  for ingredient in order.ingredients {
+    fresh = plan.fresh_dosed(ingredient.code)
     in_starter = order.weight_in_starter(ingredient, plan.starter_weight())
     amounts = [fresh, in_starter, fresh + in_starter, order.target(ingredient)]
     var row: List<Text> = ["  {ingredient.name}"]
@@ -98,10 +99,10 @@ fn totals(order: Order, plan: Plan) -> Text {
 
 // What each scale has to be ready to weigh, over the whole order.
 fn scale_totals(plant: Plant, plan: Plan) -> Text {
-  dosed = plan.lines().filter(line => line.steps > 0)
+  lines = plan.lines()
   var rows = List<List<Text>>()
   for scale in plant.scales + [plant.hand()] {
-    for line in dosed {
+    for line in lines {
       if line.scale.number == scale.number {
         rows.push(["", scale.name, line.name, show(line.weight())])
       }
