@@ -205,7 +205,6 @@ pub proof fn Order.never_oversupplies(self, item: Ingredient, starter: Int) {
   require @ingredients.has(item) and 0 <= starter <= @starter_needed()
   claim @fresh_needed(item, starter) >= 0
 
-  @has_parts(item)
   starter_leaves_enough(
     @dough_kg.units,
     item.percent.units,
@@ -221,9 +220,6 @@ pub proof fn Order.rounds_fresh(self, item: Ingredient, rounded: Int, starter: I
   require @ingredients.has(item) and 0 <= starter <= @starter_needed()
   require 0 <= @fresh_needed(item, starter) - rounded < step
   claim @is_on_target(item, rounded, starter, step)
-
-  @has_parts(item)
-  prove @is_on_target(item, @fresh_needed(item, starter), starter, 1)
 }
 
 // An ingredient that's all in the starter is off by no more than the starter is.

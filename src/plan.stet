@@ -141,9 +141,7 @@ fn Plan.fits_bowl(self, plant: Plant) -> Bool {
   prove weight == @batch_weight(1)
 
   // Only the first batch has to be tested, since it has the largest share of every line.
-  prove every number in 1..=@batches { @batch_weight(number) <= weight } by {
-    @first_is_largest(number)
-  }
+  prove every number in 1..=@batches { @batch_weight(number) <= weight }
 
   weight <= plant.bowl_kg.units
 }

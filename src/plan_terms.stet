@@ -351,6 +351,8 @@ proof fn Plan.lines_meet_target(self, plant: Plant, order: Order, item: Ingredie
   } else if @starter is some(line) {
     if line.falls_short(order) {
       order.never_oversupplies(item, starter)
+
+      // A top-up that's left out is one that rounds down to none of the starter's steps.
       order.rounds_fresh(item, 0, starter, line.scale.step_g.units)
     } else {
       order.rounds_starter(item, starter, line.scale.step_g.units)
@@ -377,6 +379,7 @@ pub proof fn Plan.fresh_codes_differ(self, plant: Plant, order: Order) {
     every b in 0..a { @fresh[a].code != @fresh[b].code }
   }
 
+  // The order's codes differ, and the lines have some of them.
   order.codes_differ()
   filter_keeps_codes_apart(
     order.ingredients,

@@ -182,6 +182,7 @@ proof fn totals_are_on_target(plant: Plant, order: Order, plan: Plan, views: [Vi
       prove plan.all_lines().has(line)
       prove is_weighed_on(plant, views, item.code, line.scale)
     } else {
+      // What has no line is on no card.
       prove total(views, item.code) == 0
     }
   }
