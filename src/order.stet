@@ -1,4 +1,8 @@
 // An order in bakers' percentages, and the weights that they stand for.
+//
+// The starter has three weights. `starter_in_recipe` is what the percentages call for,
+// `starter_target` is that or what's in the tub if that's less, and a plan's `starter_dosed` is the
+// target in whole steps of a scale.
 import json { Json }
 import ./card { IngredientCode, Product }
 import ./weights { Load, Milligrams }
@@ -37,26 +41,29 @@ pub Order is Json
 
 pub fn Ingredient.is_all_in_starter(self) -> Bool { @in_starter == @percent }
 
-// The claims have their own totals, so that a slip in the code's can't change both.
+// The claims have their own arithmetic, so that a slip in the code's can't change both. A term that
+// begins with `spec_` is their version of the function that has the rest of its name.
 pub spec fn Order.dough_percent(self) -> Int { @ingredients.sum(item => item.percent.units) }
 pub spec fn Order.starter_percent(self) -> Int { @ingredients.sum(item => item.in_starter.units) }
 
-// The milligrams of starter that the order calls for, rounded down.
-pub spec fn Order.starter_needed(self) -> Int {
+// The milligrams of starter that the recipe calls for, rounded down.
+pub spec fn Order.spec_starter_in_recipe(self) -> Int {
   @dough_kg.units * @starter_percent() / @dough_percent()
 }
 
 // Whether we have less starter than that.
-pub spec fn Order.lacks_starter(self) -> Bool {
-  @starter is some(starter) and starter.have_kg is some(have) and have.units < @starter_needed()
+pub spec fn Order.spec_is_short_of_starter(self) -> Bool {
+  @starter is some(starter)
+    and starter.have_kg is some(have)
+    and have.units < @spec_starter_in_recipe()
 }
 
-// The milligrams of starter to dose: what the order calls for, or what we have if that's less.
-pub spec fn Order.starter_to_dose(self) -> Int {
+// The milligrams of starter to aim for: what the recipe calls for, or what we have if that's less.
+pub spec fn Order.spec_starter_target(self) -> Int {
   if @starter is some(starter) and starter.have_kg is some(have) {
-    min(have.units, @starter_needed())
+    min(have.units, @spec_starter_in_recipe())
   } else {
-    @starter_needed()
+    @spec_starter_in_recipe()
   }
 }
 
@@ -66,7 +73,7 @@ pub spec fn Order.fresh_in_recipe(self, item: Ingredient) -> Int {
 }
 
 // How many things have to be weighed: the starter, and each ingredient that isn't all in it.
-pub spec fn Order.dosed_count(self) -> Int {
+pub spec fn Order.spec_things_to_dose(self) -> Int {
   @ingredients.count(item => item.in_starter < item.percent) + if @starter is none { 0 } else { 1 }
 }
 
@@ -95,60 +102,68 @@ pub spec fn Order.is_on_target(
   0 <= target - dosed < step * dough_percent * starter_percent
 }
 
-// Whether this much starter is its target, or less than one step under it. That's what the order
+// Whether this much starter is its target, or less than one step under it. That's what the recipe
 // calls for, or what we have if that's less. Fresh flour and water make up for missing starter, so
 // the ingredients' totals wouldn't show that it's short.
 pub spec fn Order.is_starter_on_target(self, starter: Int, step: Int) -> Bool {
-  if @lacks_starter() { return 0 <= @starter_to_dose() - starter < step }
+  if @spec_is_short_of_starter() { return 0 <= @spec_starter_target() - starter < step }
   target = @dough_kg.units * @starter_percent()
   0 <= target - starter * @dough_percent() < step * @dough_percent()
 }
 
 // How many things the recipe has to dose, before any top-ups.
 pub fn Order.things_to_dose(self) -> Int {
-  claim result == @dosed_count()
+  claim result == @spec_things_to_dose()
 
   @ingredients.count(item => not item.is_all_in_starter()) + if @starter is none { 0 } else { 1 }
 }
 
-// The whole dough and the starter, in the units of a Percent.
-pub fn Order.dough_parts(self) -> Int { @ingredients.sum(item => item.percent.units) }
-pub fn Order.starter_parts(self) -> Int { @ingredients.sum(item => item.in_starter.units) }
-
-// Both sums, so that they needn't be added up again for each of thousands of ingredients.
+// The sums of the percentages in the whole dough and in the starter, in the units of a Percent.
+// Callers keep them, so that they aren't added up again for each of thousands of ingredients.
 pub data Parts { dough: Int, starter: Int }
 
-pub fn Order.parts(self) -> Parts { Parts { dough: @dough_parts(), starter: @starter_parts() } }
+pub fn Order.parts(self) -> Parts {
+  Parts {
+    dough: @ingredients.sum(item => item.percent.units),
+    starter: @ingredients.sum(item => item.in_starter.units),
+  }
+}
 
 pub spec fn Parts.are_of(self, order: Order) -> Bool {
   @dough == order.dough_percent() and @starter == order.starter_percent()
 }
 
-// The starter that the whole order calls for, rounded down.
-pub fn Order.starter_weight(self) -> Milligrams {
-  claim result == @starter_needed()
+// The starter that the recipe calls for in the whole order, rounded down.
+pub fn Order.starter_in_recipe(self) -> Milligrams {
+  claim result == @spec_starter_in_recipe()
 
-  Int(i128(@dough_kg.units) * @starter_parts() / @dough_parts())
+  parts = @parts()
+  Int(i128(@dough_kg.units) * parts.starter / parts.dough)
 }
 
-// What's in the tub, if that's less than the order calls for.
-pub fn Order.short_starter(self) -> Milligrams? {
-  claim (result is not none) == @lacks_starter()
-  claim (result else @starter_needed()) == @starter_to_dose()
+pub fn Order.is_short_of_starter(self) -> Bool {
+  claim result == @spec_is_short_of_starter()
 
-  have = try @starter?.have_kg
-  if have.units < @starter_weight() { have.units } else { none }
+  @starter?.have_kg is some(have) and have.units < @starter_in_recipe()
+}
+
+// The starter that the recipe calls for, or what's in the tub if that's less.
+pub fn Order.starter_target(self) -> Milligrams {
+  claim result == @spec_starter_target()
+
+  in_recipe = @starter_in_recipe()
+  if @starter?.have_kg is some(have) { min(have.units, in_recipe) } else { in_recipe }
 }
 
 // All of an ingredient that the order calls for, rounded down.
-pub fn Order.target(self, ingredient: Ingredient) -> Int {
-  Int(i128(@dough_kg.units) * ingredient.percent.units / @dough_parts())
+pub fn Order.target(self, parts: Parts, ingredient: Ingredient) -> Int {
+  Int(i128(@dough_kg.units) * ingredient.percent.units / parts.dough)
 }
 
 // How much of an ingredient comes in this much starter, rounded down.
-pub fn Order.weight_in_starter(self, ingredient: Ingredient, starter: Int) -> Int {
-  if ingredient.in_starter == 0 { return 0 }
-  Int(i128(starter) * ingredient.in_starter.units / @starter_parts())
+pub fn Ingredient.weight_in_starter(self, parts: Parts, starter: Int) -> Int {
+  if @in_starter == 0 { return 0 }
+  Int(i128(starter) * @in_starter.units / parts.starter)
 }
 
 // What's left of an ingredient to weigh, rounded down, once this much starter is in the order. It
@@ -162,7 +177,7 @@ pub fn Order.fresh_weight(
 ) -> Milligrams {
   proved require parts.are_of(self)
     and @ingredients.has(ingredient)
-    and starter <= @starter_needed()
+    and starter <= @spec_starter_in_recipe()
   claim result == @fresh_needed(ingredient, starter)
   claim result >= @fresh_in_recipe(ingredient)
   claim @is_on_target(ingredient, result, starter, 1)
@@ -202,7 +217,7 @@ proof fn starter_leaves_enough(
 
 // A starter that isn't above the recipe's weight brings no more of an ingredient than is ordered.
 pub proof fn Order.never_oversupplies(self, item: Ingredient, starter: Int) {
-  require @ingredients.has(item) and 0 <= starter <= @starter_needed()
+  require @ingredients.has(item) and 0 <= starter <= @spec_starter_in_recipe()
   claim @fresh_needed(item, starter) >= 0
 
   starter_leaves_enough(
@@ -217,7 +232,7 @@ pub proof fn Order.never_oversupplies(self, item: Ingredient, starter: Int) {
 
 // Rounding a fresh weight down to whole steps leaves its ingredient within one step.
 pub proof fn Order.rounds_fresh(self, item: Ingredient, rounded: Int, starter: Int, step: Int) {
-  require @ingredients.has(item) and 0 <= starter <= @starter_needed()
+  require @ingredients.has(item) and 0 <= starter <= @spec_starter_in_recipe()
   require 0 <= @fresh_needed(item, starter) - rounded < step
   claim @is_on_target(item, rounded, starter, step)
 }
@@ -225,7 +240,7 @@ pub proof fn Order.rounds_fresh(self, item: Ingredient, rounded: Int, starter: I
 // An ingredient that's all in the starter is off by no more than the starter is.
 pub proof fn Order.rounds_starter(self, item: Ingredient, starter: Int, step: Int) {
   require @ingredients.has(item) and item.in_starter == item.percent
-  require 0 <= @starter_needed() - starter < step
+  require 0 <= @spec_starter_in_recipe() - starter < step
   claim @is_on_target(item, 0, starter, step)
 
   // It's at most the whole starter, so it has at most the whole of the starter's error.

@@ -19,7 +19,7 @@ fn refusal(from: Str, to: Str) -> Text {
 }
 
 test "the starter's flour and water are deducted once" {
-  expect round_order().starter_weight() == 27 * kilogram
+  expect round_order().starter_in_recipe() == 27 * kilogram
   expect fresh_weights(round_order(), 27 * kilogram)
     == [85 * kilogram, 0, 58 * kilogram, 2 * kilogram, 4000]
 }
@@ -30,9 +30,12 @@ test "starter that isn't dosed isn't deducted" {
 }
 
 test "we're only short below the recipe's weight, rounded down to the milligram" {
-  expect sample_order().starter_weight() == 70_637_892
-  expect with_tub("70.637891").short_starter() == 70_637_891
-  expect with_tub(each("70.637892", "1000000", "null")).short_starter() is none
+  expect sample_order().starter_in_recipe() == 70_637_892
+  short = with_tub("70.637891")
+  expect short.is_short_of_starter() and short.starter_target() == 70_637_891
+
+  enough = with_tub(each("70.637892", "1000000", "null"))
+  expect not enough.is_short_of_starter() and enough.starter_target() == 70_637_892
 }
 
 test "a bad have_kg is refused by name" {
@@ -43,7 +46,7 @@ test "a bad have_kg is refused by name" {
 test "without a starter, everything is weighed fresh" {
   ingredients = round_order().ingredients.map(item => Ingredient { ..item, in_starter: 0 })
   order = Order { ..round_order(), starter: none, ingredients }
-  expect order.starter_weight() == 0
+  expect order.starter_in_recipe() == 0
   expect fresh_weights(order, 0) == [95 * kilogram, 5 * kilogram, 70 * kilogram, 2 * kilogram, 4000]
 }
 

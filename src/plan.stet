@@ -50,7 +50,8 @@ fn Line.doses(self, number: BatchNumber, batches: BatchNumber) -> List<Dose> {
   loads.map(steps => Dose { ingredient: @code, scale: @scale.number, steps })
 }
 
-pub fn Plan.starter_weight(self) -> Int { @starter?.weight() else 0 }
+// The milligrams of starter on the cards, which is its target rounded down to whole steps.
+pub fn Plan.starter_dosed(self) -> Int { @starter?.weight() else 0 }
 
 // What's weighed fresh of an ingredient, which is nothing if it only comes in the starter.
 pub fn Plan.fresh_dosed(self, code: IngredientCode) -> Int {
@@ -100,8 +101,11 @@ pub fn make(plant: Plant, order: Order) -> Plan {
   claim if succeeds { is_never_crowded_below(plant, order, result.batches) }
 
   // An order is only refused for a reason that's true.
-  claim if order.dosed_count() > 12 { fails :too_many_ingredients(_) }
-  claim if fails :too_many_ingredients(count) { count > 12 and count == order.dosed_count() }
+  claim if order.spec_things_to_dose() > 12 { fails :too_many_ingredients(_) }
+  claim if fails :too_many_ingredients(count) {
+    count > 12 and count == order.spec_things_to_dose()
+  }
+
   claim if fails :too_many_top_ups(_, _, _) { has_too_many_top_ups(plant, order) }
   claim if fails :too_many_batches { needs_at_least(plant, order, 65_536) }
   claim if fails :too_light(name, batches) {
@@ -196,7 +200,7 @@ fn in_batches(plant: Plant, order: Order, allowed: Allowed, batches: BatchNumber
   claim if succeeds { result.counts_top_ups(order) }
 
   starter = order.starter.map(it => {
-    weight = order.short_starter() else order.starter_weight()
+    weight = order.starter_target()
     need = Need { code: it.code, name: it.name, weight, allowed: allowed.starter, is_top_up: false }
     need.weigh(plant, batches)
   })
@@ -229,7 +233,7 @@ fn fresh_lines(
 
   parts = order.parts()
   dosed = starter?.weight() else 0
-  shortfall = order.starter_weight() - dosed
+  shortfall = order.starter_in_recipe() - dosed
   var lines = List<Line>()
   for at, item in order.ingredients {
     invariant are_fresh_lines(lines, plant, order, order.ingredients[..at], starter, batches)

@@ -113,7 +113,8 @@ spec fn Plan.fits_on_cards_without_top_ups(self) -> Bool {
 // Whether the lines are the recipe's things to dose and the top-ups, which take a shortage.
 spec fn Plan.counts_top_ups(self, order: Order) -> Bool {
   top_ups = @fresh.count(line => line.is_top_up)
-  @all_lines().size == order.dosed_count() + top_ups and (top_ups == 0 or order.lacks_starter())
+  @all_lines().size == order.spec_things_to_dose() + top_ups
+    and (top_ups == 0 or order.spec_is_short_of_starter())
 }
 
 spec fn bowls_needed(plant: Plant, order: Order) -> Int {
@@ -138,7 +139,8 @@ spec fn needs_at_least(plant: Plant, order: Order, batches: Int) -> Bool {
 // Whether a shortage leaves over 12 things to dose, in a count of batches that the order needs at
 // least, and that it could use if the top-ups took no dosing steps.
 spec fn has_too_many_top_ups(plant: Plant, order: Order) -> Bool {
-  order.lacks_starter() and any batches: BatchNumber { is_crowded_in(plant, order, batches) }
+  order.spec_is_short_of_starter()
+    and any batches: BatchNumber { is_crowded_in(plant, order, batches) }
 }
 
 spec fn is_crowded_in(plant: Plant, order: Order, batches: BatchNumber) -> Bool {
@@ -170,7 +172,7 @@ spec fn has_trace(plant: Plant, order: Order, name: Str, batches: Int) -> Bool {
       and is_unweighable(
         plant,
         plant.allowed_scales(order, starter.code),
-        order.starter_to_dose(),
+        order.spec_starter_target(),
         batches,
       ))
     or any item in order.ingredients {
@@ -183,7 +185,7 @@ spec fn has_trace(plant: Plant, order: Order, name: Str, batches: Int) -> Bool {
             batches,
           )
         } else {
-          order.lacks_starter() and any starter: Line {
+          order.spec_is_short_of_starter() and any starter: Line {
             starter.weighs_starter(plant, order, batches)
               and starter.needs_top_up(plant, order, item, batches)
               and starter.leaves_trace(plant, order, item, batches)
@@ -196,12 +198,12 @@ spec fn has_trace(plant: Plant, order: Order, name: Str, batches: Int) -> Bool {
 spec fn Line.weighs_starter(self, plant: Plant, order: Order, batches: Int) -> Bool {
   order.starter?.code == @code
     and not @is_top_up
-    and @weighs(plant, plant.allowed_scales(order, @code), order.starter_to_dose(), batches)
+    and @weighs(plant, plant.allowed_scales(order, @code), order.spec_starter_target(), batches)
 }
 
 // Whether this starter is a step or more under the recipe's weight.
 spec fn Line.falls_short(self, order: Order) -> Bool {
-  milligrams(self) + @scale.step_g.units <= order.starter_needed()
+  milligrams(self) + @scale.step_g.units <= order.spec_starter_in_recipe()
 }
 
 // Whether what this starter doesn't bring of an ingredient is too light to weigh.

@@ -71,7 +71,8 @@ spec fn has_scale(plant: Plant, scale: Scale) -> Bool {
 spec fn is_ordered(order: Order, weighing: Weighing) -> Bool {
   (order.starter is some(starter) and starter.code == weighing.ingredient)
     or any item in order.ingredients {
-      item.code == weighing.ingredient and (item.in_starter < item.percent or order.lacks_starter())
+      item.code == weighing.ingredient
+        and (item.in_starter < item.percent or order.spec_is_short_of_starter())
     }
 }
 

@@ -25,9 +25,9 @@ pub fn text(plant: Plant, order: Order, plan: Plan, deck: Deck, by_scale: Bool =
 // Dough that's short of starter rises more slowly, so the baker gets a line about it.
 fn shortage(order: Order, plan: Plan) -> Text {
   starter = plan.starter else return ""
-  if order.short_starter() is none { return "" }
+  if not order.is_short_of_starter() { return "" }
   dosed = starter.weight()
-  in_recipe = order.starter_weight()
+  in_recipe = order.starter_in_recipe()
 
   // Rounding mustn't hide the shortage.
   shown = if rounded(in_recipe) > dosed { rounded(in_recipe) } else { in_recipe }
@@ -40,14 +40,15 @@ fn shortage(order: Order, plan: Plan) -> Text {
 // One step can be much of an ingredient, so a total that's within a step can still spoil the dough.
 fn low_totals(order: Order, plan: Plan) -> Text {
   var rows = List<List<Text>>()
-  if plan.starter is some(starter) and order.short_starter() is none {
-    warn_if_low(edit rows, starter.name, starter.weight(), order.starter_weight())
+  if plan.starter is some(starter) and not order.is_short_of_starter() {
+    warn_if_low(edit rows, starter.name, starter.weight(), order.starter_in_recipe())
   }
 
+  parts = order.parts()
   for ingredient in order.ingredients {
     total =
-      plan.fresh_dosed(ingredient.code) + order.weight_in_starter(ingredient, plan.starter_weight())
-    warn_if_low(edit rows, ingredient.name, total, order.target(ingredient))
+      plan.fresh_dosed(ingredient.code) + ingredient.weight_in_starter(parts, plan.starter_dosed())
+    warn_if_low(edit rows, ingredient.name, total, order.target(parts, ingredient))
   }
 
   unicode.format_table(rows, [:left])
@@ -82,10 +83,11 @@ fn doses(plan: Plan, weighings: [Weighing]) -> Text {
 
 fn totals(order: Order, plan: Plan) -> Text {
   var rows: List<List<Text>> = [["Whole order", "fresh", "in starter", "total", "target"]]
+  parts = order.parts()
   for ingredient in order.ingredients {
     fresh = plan.fresh_dosed(ingredient.code)
-    in_starter = order.weight_in_starter(ingredient, plan.starter_weight())
-    amounts = [fresh, in_starter, fresh + in_starter, order.target(ingredient)]
+    in_starter = ingredient.weight_in_starter(parts, plan.starter_dosed())
+    amounts = [fresh, in_starter, fresh + in_starter, order.target(parts, ingredient)]
     var row: List<Text> = ["  {ingredient.name}"]
     for amount in amounts {
       row.push(if amount == 0 { "-" } else { show_rounded(amount) })
