@@ -231,12 +231,17 @@ fn fresh_lines(
     are_fresh_lines(result, plant, order, order.ingredients, starter, batches)
   }
 
+  claim if succeeds {
+    every line in result { line.is_well_placed(plant, order, batches) }
+  }
+
   parts = order.parts()
   dosed = starter?.weight() else 0
   shortfall = order.starter_in_recipe() - dosed
   var lines = List<Line>()
   for at, item in order.ingredients {
     invariant are_fresh_lines(lines, plant, order, order.ingredients[..at], starter, batches)
+    invariant every line in lines { line.is_well_placed(plant, order, batches) }
 
     need = Need {
       code: item.code,
