@@ -73,28 +73,7 @@ test "a small order's flour is on a shared scale" with scenarios {
   with_tool(() => {
     write_file("plant", open_plant())
     write_file("order", edited(order_json, "450", "18"))
-    expect run_command("plant order") == CommandResult {
-      stdout: """
-        COUNTRY: 17.9644 kg of dough in 1 batch
-
-        Batch 1: 17.9644 kg
-          levain         micro        2.825 kg
-          white flour    mid           8.88 kg
-          water          water meter   6.05 kg
-          salt           micro           209 g
-          ascorbic acid  by hand         0.4 g
-
-        Whole order        fresh  in starter      total     target
-          white flour    8.88 kg    1.046 kg   9.926 kg   9.942 kg
-          rye flour            -   523.148 g  523.148 g  523.243 g
-          water          6.05 kg    1.256 kg   7.306 kg   7.325 kg
-          salt             209 g           -      209 g  209.297 g
-          ascorbic acid    0.4 g           -      0.4 g    0.418 g
-
-        The old reader sees the same on both writers' cards.
-
-        """,
-    }
+    expect run_command("plant order") == printed("small_order.txt")
   })
 }
 
@@ -105,46 +84,7 @@ test "a starter with rye in it stays off the scale that never takes rye" with sc
       "plant",
       edited(open_plant(), `"max_kg": 60}`, `"max_kg": 60, "never": [2]}, ` + bench),
     )
-    expect run_command("plant order --by-scale") == CommandResult {
-      stdout: """
-        COUNTRY: 449.8924 kg of dough in 3 batches
-
-        Batches 1 to 2: 149.9975 kg each
-          levain         rye bench     11.8 kg
-          levain         rye bench    11.75 kg
-          white flour    silo          74.1 kg
-          water          water meter   25.3 kg
-          water          water meter   25.3 kg
-          salt           micro        1.744 kg
-          ascorbic acid  by hand         3.5 g
-
-        Batch 3: 149.8974 kg
-          levain         rye bench    11.75 kg
-          levain         rye bench    11.75 kg
-          white flour    silo          74.1 kg
-          water          water meter   25.3 kg
-          water          water meter  25.25 kg
-          salt           micro        1.744 kg
-          ascorbic acid  by hand         3.4 g
-
-        Whole order          fresh  in starter       total      target
-          white flour     222.3 kg   26.148 kg  248.448 kg  248.541 kg
-          rye flour              -   13.074 kg   13.074 kg   13.081 kg
-          water          151.75 kg   31.378 kg  183.128 kg  183.135 kg
-          salt            5.232 kg           -    5.232 kg    5.232 kg
-          ascorbic acid     10.4 g           -      10.4 g    10.464 g
-
-        By scale
-          silo         white flour     222.3 kg
-          water meter  water          151.75 kg
-          rye bench    levain           70.6 kg
-          micro        salt            5.232 kg
-          by hand      ascorbic acid     10.4 g
-
-        The old reader sees the same on both writers' cards.
-
-        """,
-    }
+    expect run_command("plant order --by-scale") == printed("rye_bench.txt")
   })
 }
 
@@ -177,35 +117,7 @@ test "too much by hand exits with 1 and saves nothing, but the limit itself is f
     expect read_file_bytes("cards") is none
 
     write_file("order", sesame_json)
-    expect run_command("plant order --by-scale") == CommandResult {
-      stdout: """
-        SESAME: 297.5 kg of dough in 2 batches
-
-        Batches 1 to 2: 148.75 kg each
-          white flour  silo          43.8 kg
-          white flour  silo          43.7 kg
-          water        water meter  26.25 kg
-          water        water meter  26.25 kg
-          salt         micro         1.75 kg
-          sesame       by hand        3.5 kg
-          sesame       by hand        3.5 kg
-
-        Whole order     fresh  in starter   total  target
-          white flour  175 kg           -  175 kg  175 kg
-          water        105 kg           -  105 kg  105 kg
-          salt         3.5 kg           -  3.5 kg  3.5 kg
-          sesame        14 kg           -   14 kg   14 kg
-
-        By scale
-          silo         white flour  175 kg
-          water meter  water        105 kg
-          micro        salt         3.5 kg
-          by hand      sesame        14 kg
-
-        The old reader sees the same on both writers' cards.
-
-        """,
-    }
+    expect run_command("plant order --by-scale") == printed("at_hand_max.txt")
   })
 }
 
@@ -235,33 +147,7 @@ test "a batch that's too light exits with 1, and saves nothing" with scenarios {
     expect read_file_bytes("cards") is none
 
     write_file("order", white_json)
-    expect run_command("plant order") == CommandResult {
-      stdout: """
-        WHITE: 324 kg of dough in 4 batches
-
-        Batches 1 to 4: 81 kg each
-          white flour  silo         50 kg
-          water        water meter   3 kg
-          water        water meter   3 kg
-          water        water meter   3 kg
-          water        water meter   3 kg
-          water        water meter   3 kg
-          water        water meter   3 kg
-          water        water meter   3 kg
-          water        water meter   3 kg
-          water        water meter   3 kg
-          water        water meter   3 kg
-          salt         micro         1 kg
-
-        Whole order     fresh  in starter   total  target
-          white flour  200 kg           -  200 kg  200 kg
-          water        120 kg           -  120 kg  120 kg
-          salt           4 kg           -    4 kg    4 kg
-
-        The old reader sees the same on both writers' cards.
-
-        """,
-    }
+    expect run_command("plant order") == printed("at_bowl_min.txt")
   })
 }
 
@@ -279,38 +165,7 @@ fn tub_order(dough_kg: Str, have_kg: Str, name: Str = "levain") -> Text {
 test "a short starter is made up with fresh flour and water, and the sheet says so" with scenarios {
   with_tool(() => {
     write_file("order", tub_order("450", "60"))
-    expect run_command("plant order -o cards") == CommandResult {
-      stdout: """
-        WHITE: 449.832 kg of dough in 3 batches
-        Short of levain: 60 kg instead of 70.64 kg
-
-        Batch 1: 150.044 kg
-          levain       mid       20 kg
-          white flour  silo    76.1 kg
-          water        silo    52.2 kg
-          salt         micro  1.744 kg
-
-        Batch 2: 149.944 kg
-          levain       mid       20 kg
-          white flour  silo    76.1 kg
-          water        silo    52.1 kg
-          salt         micro  1.744 kg
-
-        Batch 3: 149.844 kg
-          levain       mid       20 kg
-          white flour  silo      76 kg
-          water        silo    52.1 kg
-          salt         micro  1.744 kg
-
-        Whole order       fresh  in starter       total      target
-          white flour  228.2 kg   33.333 kg  261.533 kg  261.628 kg
-          water        156.4 kg   26.667 kg  183.067 kg   183.14 kg
-          salt         5.232 kg           -    5.232 kg    5.233 kg
-
-        The old reader sees the same on both writers' cards.
-
-        """,
-    }
+    expect run_command("plant order -o cards") == printed("short_starter.txt")
 
     planned = plan.make(sample_plant(), json.decode_strict<Order>(tub_order("450", "60")))
     expect read_file_bytes("cards")
@@ -321,88 +176,21 @@ test "a short starter is made up with fresh flour and water, and the sheet says 
 test "exactly enough starter isn't short" with scenarios {
   with_tool(() => {
     write_file("order", tub_order("172", "27"))
-    expect run_command("plant order") == CommandResult {
-      stdout: """
-        WHITE: 172 kg of dough in 2 batches
-
-        Batches 1 to 2: 86 kg each
-          levain       mid    13.5 kg
-          white flour  silo   42.5 kg
-          water        mid      29 kg
-          salt         micro     1 kg
-
-        Whole order    fresh  in starter   total  target
-          white flour  85 kg       15 kg  100 kg  100 kg
-          water        58 kg       12 kg   70 kg   70 kg
-          salt          2 kg           -    2 kg    2 kg
-
-        The old reader sees the same on both writers' cards.
-
-        """,
-    }
+    expect run_command("plant order") == printed("exactly_enough.txt")
   })
 }
 
 test "a milligram less is short, and loses a step" with scenarios {
   with_tool(() => {
     write_file("order", tub_order("172", "26.999999"))
-    expect run_command("plant order") == CommandResult {
-      stdout: """
-        WHITE: 171.98 kg of dough in 2 batches
-        Short of levain: 26.98 kg instead of 27 kg
-
-        Batch 1: 86 kg
-          levain       mid    13.5 kg
-          white flour  silo   42.5 kg
-          water        mid      29 kg
-          salt         micro     1 kg
-
-        Batch 2: 85.98 kg
-          levain       mid    13.48 kg
-          white flour  silo    42.5 kg
-          water        mid       29 kg
-          salt         micro      1 kg
-
-        Whole order    fresh  in starter      total  target
-          white flour  85 kg   14.989 kg  99.989 kg  100 kg
-          water        58 kg   11.991 kg  69.991 kg   70 kg
-          salt          2 kg           -       2 kg    2 kg
-
-        The old reader sees the same on both writers' cards.
-
-        """,
-    }
+    expect run_command("plant order") == printed("milligram_short.txt")
   })
 }
 
 test "starter to spare stays in the tub" with scenarios {
   with_tool(() => {
     write_file("order", tub_order("450", "500"))
-    expect run_command("plant order") == CommandResult {
-      stdout: """
-        WHITE: 449.852 kg of dough in 3 batches
-
-        Batches 1 to 2: 149.984 kg each
-          levain       mid    23.54 kg
-          white flour  silo    74.1 kg
-          water        silo    50.6 kg
-          salt         micro  1.744 kg
-
-        Batch 3: 149.884 kg
-          levain       mid    23.54 kg
-          white flour  silo    74.1 kg
-          water        silo    50.5 kg
-          salt         micro  1.744 kg
-
-        Whole order       fresh  in starter       total      target
-          white flour  222.3 kg   39.233 kg  261.533 kg  261.628 kg
-          water        151.7 kg   31.387 kg  183.087 kg   183.14 kg
-          salt         5.232 kg           -    5.232 kg    5.233 kg
-
-        The old reader sees the same on both writers' cards.
-
-        """,
-    }
+    expect run_command("plant order") == printed("starter_to_spare.txt")
   })
 }
 
@@ -410,73 +198,14 @@ test "the line about a shortage has the starter's name and its doses' sum" with 
   with_tool(() => {
     write_file("plant", dedicated_json)
     write_file("order", tub_order("450", "40.019", "sponge"))
-    expect run_command("plant order --by-scale") == CommandResult {
-      stdout: """
-        WHITE: 449.982 kg of dough in 3 batches
-        Short of sponge: 40 kg instead of 70.64 kg
-
-        Batch 1: 150.034 kg
-          sponge       mid          13.34 kg
-          white flour  silo          79.8 kg
-          water        water meter   27.6 kg
-          water        water meter  27.55 kg
-          salt         micro        1.744 kg
-
-        Batch 2: 149.984 kg
-          sponge       mid          13.34 kg
-          white flour  silo          79.8 kg
-          water        water meter  27.55 kg
-          water        water meter  27.55 kg
-          salt         micro        1.744 kg
-
-        Batch 3: 149.964 kg
-          sponge       mid          13.32 kg
-          white flour  silo          79.8 kg
-          water        water meter  27.55 kg
-          water        water meter  27.55 kg
-          salt         micro        1.744 kg
-
-        Whole order        fresh  in starter       total      target
-          white flour   239.4 kg   22.222 kg  261.622 kg  261.628 kg
-          water        165.35 kg   17.778 kg  183.128 kg   183.14 kg
-          salt          5.232 kg           -    5.232 kg    5.233 kg
-
-        By scale
-          silo         white flour   239.4 kg
-          water meter  water        165.35 kg
-          mid          sponge           40 kg
-          micro        salt          5.232 kg
-
-        The old reader sees the same on both writers' cards.
-
-        """,
-    }
+    expect run_command("plant order --by-scale") == printed("short_sponge.txt")
   })
 }
 
 test "the starter's scale is chosen for what's in the tub" with scenarios {
   with_tool(() => {
     write_file("order", tub_order("100", "0.7505"))
-    expect run_command("plant order") == CommandResult {
-      stdout: """
-        WHITE: 99.912 kg of dough in 1 batch
-        Short of levain: 750 g instead of 15.698 kg
-
-        Batch 1: 99.912 kg
-          levain       micro     750 g
-          white flour  silo    57.7 kg
-          water        silo    40.3 kg
-          salt         micro  1.162 kg
-
-        Whole order       fresh  in starter      total     target
-          white flour   57.7 kg   416.666 g  58.117 kg   58.14 kg
-          water         40.3 kg   333.333 g  40.633 kg  40.698 kg
-          salt         1.162 kg           -   1.162 kg   1.163 kg
-
-        The old reader sees the same on both writers' cards.
-
-        """,
-    }
+    expect run_command("plant order") == printed("starter_on_micro.txt")
   })
 }
 
