@@ -242,33 +242,7 @@ test "the sheet warns of yeast that a short starter doesn't bring" with scenario
   with_tool(() => {
     write_file("plant", edited(plant_json, `"hand_step_g": 0.1`, `"hand_step_g": 1`))
     write_file("order", poolish_json)
-    expect run_command("plant order") == CommandResult {
-      stdout: """
-        POOLISH: 449.9 kg of dough in 3 batches
-        Short of poolish: 25 kg instead of 52.946 kg
-        Low on yeast: 2.499 g instead of 5.294 g
-
-        Batches 1 to 2: 150.04 kg each
-          poolish  mid   8.34 kg
-          flour    silo  42.1 kg
-          flour    silo    42 kg
-          water    silo  57.6 kg
-
-        Batch 3: 149.82 kg
-          poolish  mid   8.32 kg
-          flour    silo    42 kg
-          flour    silo    42 kg
-          water    silo  57.5 kg
-
-        Whole order     fresh  in starter       total      target
-          flour      252.2 kg   12.499 kg  264.699 kg  264.703 kg
-          water      172.7 kg   12.499 kg  185.199 kg  185.292 kg
-          yeast             -     2.499 g     2.499 g     5.294 g
-
-        The old reader sees the same on both writers' cards.
-
-        """,
-    }
+    expect run_command("plant order") == printed("low_yeast.txt")
   })
 }
 
@@ -283,29 +257,7 @@ test "the sheet warns of salt that's lost to a coarse scale" with scenarios {
   with_tool(() => {
     write_file("plant", one_scale_plant(bowl_kg: "160", step_g: "1000", min_kg: "1", max_kg: "100"))
     write_file("order", edited(order_json, "450", "160"))
-    expect run_command("plant order") == CommandResult {
-      stdout: """
-        COUNTRY: 159.0037 kg of dough in 1 batch
-        Low on salt: 1 kg instead of 1.86 kg
-
-        Batch 1: 159.0037 kg
-          levain         big      25 kg
-          white flour    big      79 kg
-          water          big      54 kg
-          salt           big       1 kg
-          ascorbic acid  by hand  3.7 g
-
-        Whole order      fresh  in starter      total     target
-          white flour    79 kg    9.259 kg  88.259 kg   88.37 kg
-          rye flour          -     4.63 kg    4.63 kg   4.651 kg
-          water          54 kg   11.111 kg  65.111 kg  65.115 kg
-          salt            1 kg           -       1 kg    1.86 kg
-          ascorbic acid  3.7 g           -      3.7 g     3.72 g
-
-        The old reader sees the same on both writers' cards.
-
-        """,
-    }
+    expect run_command("plant order") == printed("low_salt.txt")
   })
 }
 
@@ -325,29 +277,7 @@ test "a low starter comes first, and exactly nine tenths isn't low" with scenari
       one_scale_plant(bowl_kg: "200", step_g: "900", min_kg: "0.9", max_kg: "180"),
     )
     write_file("order", edge_json)
-    expect run_command("plant order") == CommandResult {
-      stdout: """
-        EDGE: 168.3 kg of dough in 1 batch
-        Low on levain: 900 g instead of 1.6 kg
-        Low on sugar: 1.8 kg instead of 2.001 kg
-
-        Batch 1: 168.3 kg
-          levain  big    900 g
-          flour   big    99 kg
-          water   big  64.8 kg
-          salt    big   1.8 kg
-          sugar   big   1.8 kg
-
-        Whole order    fresh  in starter     total    target
-          flour        99 kg       450 g  99.45 kg    100 kg
-          water      64.8 kg       450 g  65.25 kg     66 kg
-          salt        1.8 kg           -    1.8 kg      2 kg
-          sugar       1.8 kg           -    1.8 kg  2.001 kg
-
-        The old reader sees the same on both writers' cards.
-
-        """,
-    }
+    expect run_command("plant order") == printed("low_starter.txt")
   })
 }
 
@@ -369,85 +299,7 @@ test "top-ups don't refuse an order in a count of batches that overfills the bow
       "order",
       edited(edited(crowded_order("97", "abcdef"), "450", "640"), "0.004}", yeast),
     )
-    expect run_command("plant order") == CommandResult {
-      stdout: """
-        COUNTRY: 639.9086 kg of dough in 5 batches
-        Short of levain: 97 kg instead of 97.229 kg
-
-        Batch 1: 128.0634 kg
-          levain         mid       19.4 kg
-          white flour    silo      61.2 kg
-          rye flour      by hand     8.5 g
-          water          silo      41.7 kg
-          salt           micro    1.438 kg
-          ascorbic acid  by hand     2.9 g
-          a              micro       719 g
-          b              micro       719 g
-          c              micro       719 g
-          d              micro       719 g
-          e              micro       719 g
-          f              micro       719 g
-
-        Batches 2 to 3: 127.9634 kg each
-          levain         mid       19.4 kg
-          white flour    silo      61.1 kg
-          rye flour      by hand     8.5 g
-          water          silo      41.7 kg
-          salt           micro    1.438 kg
-          ascorbic acid  by hand     2.9 g
-          a              micro       719 g
-          b              micro       719 g
-          c              micro       719 g
-          d              micro       719 g
-          e              micro       719 g
-          f              micro       719 g
-
-        Batch 4: 127.9622 kg
-          levain         mid       19.4 kg
-          white flour    silo      61.1 kg
-          rye flour      by hand     8.4 g
-          water          silo      41.7 kg
-          salt           micro    1.437 kg
-          ascorbic acid  by hand     2.8 g
-          a              micro       719 g
-          b              micro       719 g
-          c              micro       719 g
-          d              micro       719 g
-          e              micro       719 g
-          f              micro       719 g
-
-        Batch 5: 127.9562 kg
-          levain         mid       19.4 kg
-          white flour    silo      61.1 kg
-          rye flour      by hand     8.4 g
-          water          silo      41.7 kg
-          salt           micro    1.437 kg
-          ascorbic acid  by hand     2.8 g
-          a              micro       718 g
-          b              micro       718 g
-          c              micro       718 g
-          d              micro       718 g
-          e              micro       718 g
-          f              micro       718 g
-
-        Whole order         fresh  in starter       total      target
-          white flour    305.6 kg    35.86 kg   341.46 kg  341.469 kg
-          rye flour        42.3 g    17.93 kg   17.972 kg   17.972 kg
-          water          208.5 kg   43.031 kg  251.531 kg  251.609 kg
-          salt           7.188 kg           -    7.188 kg    7.189 kg
-          ascorbic acid    14.3 g           -      14.3 g    14.377 g
-          yeast                 -   179.297 g   179.297 g    179.72 g
-          a              3.594 kg           -    3.594 kg    3.594 kg
-          b              3.594 kg           -    3.594 kg    3.594 kg
-          c              3.594 kg           -    3.594 kg    3.594 kg
-          d              3.594 kg           -    3.594 kg    3.594 kg
-          e              3.594 kg           -    3.594 kg    3.594 kg
-          f              3.594 kg           -    3.594 kg    3.594 kg
-
-        The old reader sees the same on both writers' cards.
-
-        """,
-    }
+    expect run_command("plant order") == printed("count_overfills_bowl.txt")
   })
 }
 
@@ -460,85 +312,7 @@ test "nor in one whose cards would be too full without them" with scenarios {
   with_tool(() => {
     write_file("plant", coarse_hand_plant())
     write_file("order", crowded_order("67.85", "abcdefg"))
-    expect run_command("plant order") == CommandResult {
-      stdout: """
-        COUNTRY: 449.868 kg of dough in 5 batches
-        Short of levain: 67.84 kg instead of 67.876 kg
-
-        Batch 1: 90.109 kg
-          levain         mid          13.58 kg
-          white flour    silo          42.8 kg
-          water          water meter   29.2 kg
-          salt           micro        1.006 kg
-          ascorbic acid  by hand           2 g
-          a              micro           503 g
-          b              micro           503 g
-          c              micro           503 g
-          d              micro           503 g
-          e              micro           503 g
-          f              micro           503 g
-          g              micro           503 g
-
-        Batch 2: 89.959 kg
-          levain         mid          13.58 kg
-          white flour    silo          42.7 kg
-          water          water meter  29.15 kg
-          salt           micro        1.006 kg
-          ascorbic acid  by hand           2 g
-          a              micro           503 g
-          b              micro           503 g
-          c              micro           503 g
-          d              micro           503 g
-          e              micro           503 g
-          f              micro           503 g
-          g              micro           503 g
-
-        Batch 3: 89.938 kg
-          levain         mid          13.56 kg
-          white flour    silo          42.7 kg
-          water          water meter  29.15 kg
-          salt           micro        1.005 kg
-          ascorbic acid  by hand           2 g
-          a              micro           503 g
-          b              micro           503 g
-          c              micro           503 g
-          d              micro           503 g
-          e              micro           503 g
-          f              micro           503 g
-          g              micro           503 g
-
-        Batches 4 to 5: 89.931 kg each
-          levain         mid          13.56 kg
-          white flour    silo          42.7 kg
-          water          water meter  29.15 kg
-          salt           micro        1.005 kg
-          ascorbic acid  by hand           2 g
-          a              micro           502 g
-          b              micro           502 g
-          c              micro           502 g
-          d              micro           502 g
-          e              micro           502 g
-          f              micro           502 g
-          g              micro           502 g
-
-        Whole order         fresh  in starter       total      target
-          white flour    213.6 kg   25.126 kg  238.726 kg  238.821 kg
-          rye flour             -   12.563 kg   12.563 kg    12.57 kg
-          water          145.8 kg   30.151 kg  175.951 kg  175.974 kg
-          salt           5.027 kg           -    5.027 kg    5.028 kg
-          ascorbic acid      10 g           -        10 g    10.055 g
-          a              2.513 kg           -    2.513 kg    2.514 kg
-          b              2.513 kg           -    2.513 kg    2.514 kg
-          c              2.513 kg           -    2.513 kg    2.514 kg
-          d              2.513 kg           -    2.513 kg    2.514 kg
-          e              2.513 kg           -    2.513 kg    2.514 kg
-          f              2.513 kg           -    2.513 kg    2.514 kg
-          g              2.513 kg           -    2.513 kg    2.514 kg
-
-        The old reader sees the same on both writers' cards.
-
-        """,
-    }
+    expect run_command("plant order") == printed("count_overfills_card.txt")
   })
 }
 
@@ -547,70 +321,7 @@ test "for a 13th load the fewest batches win, even if a top-up is then left out"
   with_tool(() => {
     write_file("plant", coarse_hand_plant())
     write_file("order", crowded_order("68.23", "abcdef"))
-    expect run_command("plant order") == CommandResult {
-      stdout: """
-        COUNTRY: 449.854 kg of dough in 4 batches
-        Short of levain: 68.22 kg instead of 68.257 kg
-
-        Batch 1: 112.47 kg
-          levain         mid          17.06 kg
-          white flour    silo          53.7 kg
-          water          water meter  18.35 kg
-          water          water meter   18.3 kg
-          salt           micro        1.264 kg
-          ascorbic acid  by hand           4 g
-          a              micro           632 g
-          b              micro           632 g
-          c              micro           632 g
-          d              micro           632 g
-          e              micro           632 g
-          f              micro           632 g
-
-        Batches 2 to 3: 112.468 kg each
-          levain         mid          17.06 kg
-          white flour    silo          53.7 kg
-          water          water meter  18.35 kg
-          water          water meter   18.3 kg
-          salt           micro        1.264 kg
-          ascorbic acid  by hand           2 g
-          a              micro           632 g
-          b              micro           632 g
-          c              micro           632 g
-          d              micro           632 g
-          e              micro           632 g
-          f              micro           632 g
-
-        Batch 4: 112.448 kg
-          levain         mid          17.04 kg
-          white flour    silo          53.7 kg
-          water          water meter  18.35 kg
-          water          water meter   18.3 kg
-          salt           micro        1.264 kg
-          ascorbic acid  by hand           2 g
-          a              micro           632 g
-          b              micro           632 g
-          c              micro           632 g
-          d              micro           632 g
-          e              micro           632 g
-          f              micro           632 g
-
-        Whole order         fresh  in starter       total      target
-          white flour    214.8 kg   25.267 kg  240.067 kg  240.163 kg
-          rye flour             -   12.633 kg   12.633 kg    12.64 kg
-          water          146.6 kg    30.32 kg   176.92 kg  176.962 kg
-          salt           5.056 kg           -    5.056 kg    5.056 kg
-          ascorbic acid      10 g           -        10 g    10.112 g
-          a              2.528 kg           -    2.528 kg    2.528 kg
-          b              2.528 kg           -    2.528 kg    2.528 kg
-          c              2.528 kg           -    2.528 kg    2.528 kg
-          d              2.528 kg           -    2.528 kg    2.528 kg
-          e              2.528 kg           -    2.528 kg    2.528 kg
-          f              2.528 kg           -    2.528 kg    2.528 kg
-
-        The old reader sees the same on both writers' cards.
-
-        """,
-    }
+    expect run_command("plant order") == printed("thirteenth_load.txt")
   })
 }
 
@@ -659,30 +370,7 @@ test "a shortage of under half a gram is shown to the milligram" with scenarios 
   with_tool(() => {
     write_file("plant", plant_json.utf8_lossy().replace(`"max_kg"`, `"never": [90], "max_kg"`))
     write_file("order", edited(crowded_order("1.0003", ""), "450", "6.373"))
-    expect run_command("plant order") == CommandResult {
-      stdout: """
-        COUNTRY: 6.3634 kg of dough in 1 batch
-        Short of levain: 1.0003 kg instead of 1.000389 kg
-        Low on ascorbic acid: 0.1 g instead of 0.148 g
-
-        Batch 1: 6.3634 kg
-          levain         by hand  1.0003 kg
-          white flour    mid        3.14 kg
-          water          micro     2.149 kg
-          salt           micro         74 g
-          ascorbic acid  by hand      0.1 g
-
-        Whole order         fresh  in starter     total     target
-          white flour     3.14 kg   370.481 g   3.51 kg    3.52 kg
-          rye flour             -    185.24 g  185.24 g  185.257 g
-          water          2.149 kg   444.577 g  2.594 kg   2.594 kg
-          salt               74 g           -      74 g   74.102 g
-          ascorbic acid     0.1 g           -     0.1 g    0.148 g
-
-        The old reader sees the same on both writers' cards.
-
-        """,
-    }
+    expect run_command("plant order") == printed("slight_shortage.txt")
   })
 }
 
