@@ -3,6 +3,11 @@ import server/scenarios {
   CommandResult, check_all_or_nothing, check_concurrent, read_file, read_file_bytes, run_command,
   write_file,
 }
+import ./inputs {
+  all_in_starter, brim_json, country_order, edge_json, fillers, flour_json, hand_json,
+  no_scales_json, one_scale_plant, open_plant, poolish_json, sesame_json, small_meter_json,
+  tub_order, white_json, with_hand_step,
+}
 import ./model
 import ./old_cards { OldCards }
 import ./samples {
@@ -53,11 +58,6 @@ test "the sheet is printed, and the cards are saved if asked for" with scenarios
   })
 }
 
-// The example of a plant with lists, with no sesame to keep off its shared scales.
-fn open_plant() -> Text {
-  edited(dedicated_json, `"hand_max_kg": 7`, `"hand_max_kg": 5`).replace(`, "never": [40]`, "")
-}
-
 test "--by-scale adds a table to the sheet, and doesn't change the cards" with scenarios {
   with_tool(() => {
     write_file("plant", open_plant())
@@ -99,14 +99,6 @@ test "an order that can't be made exits with 1" with scenarios {
   })
 }
 
-const sesame_json = """
-  \{"product": "SESAME", "dough_kg": 297.5, "ingredients": [
-    \{"code": 1, "name": "white flour", "flour": true, "percent": 100},
-    \{"code": 10, "name": "water", "percent": 60},
-    \{"code": 20, "name": "salt", "percent": 2},
-    \{"code": 40, "name": "sesame", "percent": 8}]}
-  """
-
 test "too much by hand exits with 1 and saves nothing, but the limit itself is fine"
     with scenarios {
   with_tool(() => {
@@ -121,23 +113,6 @@ test "too much by hand exits with 1 and saves nothing, but the limit itself is f
   })
 }
 
-// Its water meter is so small that the cards, and not the bowl, decide the number of batches.
-const small_meter_json = """
-  \{"bowl_kg": 160, "hand_step_g": 0.1, "bowl_min_kg": 81, "scales": [
-    \{"number": 1, "name": "silo", "step_g": 100, "min_kg": 10, "max_kg": 80, "only": [1, 2]},
-    \{"number": 4, "name": "water meter", "step_g": 50, "min_kg": 1, "max_kg": 3, "only": [10]},
-    \{"number": 6, "name": "old silo", "step_g": 100, "min_kg": 10, "max_kg": 200, "only": []},
-    \{"number": 2, "name": "mid", "step_g": 20, "min_kg": 1, "max_kg": 60},
-    \{"number": 3, "name": "micro", "step_g": 1, "min_kg": 0.05, "max_kg": 3}]}
-  """
-
-const white_json = """
-  \{"product": "WHITE", "dough_kg": 324, "ingredients": [
-    \{"code": 1, "name": "white flour", "flour": true, "percent": 100},
-    \{"code": 10, "name": "water", "percent": 60},
-    \{"code": 20, "name": "salt", "percent": 2}]}
-  """
-
 test "a batch that's too light exits with 1, and saves nothing" with scenarios {
   with_tool(() => {
     write_file("plant", small_meter_json)
@@ -149,17 +124,6 @@ test "a batch that's too light exits with 1, and saves nothing" with scenarios {
     write_file("order", white_json)
     expect run_command("plant order") == printed("at_bowl_min.txt")
   })
-}
-
-// An order whose starter has only flour and water, and a `have_kg`.
-fn tub_order(dough_kg: Str, have_kg: Str, name: Str = "levain") -> Text {
-  """
-    \{"product": "WHITE", "dough_kg": {dough_kg},
-      "starter": \{"code": 90, "name": "{name}", "have_kg": {have_kg}}, "ingredients": [
-      \{"code": 1, "name": "white flour", "flour": true, "percent": 100, "in_starter": 15},
-      \{"code": 10, "name": "water", "percent": 70, "in_starter": 12},
-      \{"code": 20, "name": "salt", "percent": 2}]}
-    """
 }
 
 test "a short starter is made up with fresh flour and water, and the sheet says so" with scenarios {
@@ -230,27 +194,12 @@ test "a top-up by hand counts against hand_max_kg" with scenarios {
   })
 }
 
-const poolish_json = """
-  \{"product": "POOLISH", "dough_kg": 450,
-    "starter": \{"code": 90, "name": "poolish", "have_kg": 25}, "ingredients": [
-    \{"code": 1, "name": "flour", "flour": true, "percent": 100, "in_starter": 10},
-    \{"code": 10, "name": "water", "percent": 70, "in_starter": 10},
-    \{"code": 31, "name": "yeast", "percent": 0.002, "in_starter": 0.002}]}
-  """
-
 test "the sheet warns of yeast that a short starter doesn't bring" with scenarios {
   with_tool(() => {
-    write_file("plant", edited(plant_json, `"hand_step_g": 0.1`, `"hand_step_g": 1`))
+    write_file("plant", with_hand_step(plant_json, "1"))
     write_file("order", poolish_json)
     expect run_command("plant order") == printed("low_yeast.txt")
   })
-}
-
-fn one_scale_plant(bowl_kg: Str, step_g: Str, min_kg: Str, max_kg: Str) -> Text {
-  """
-    \{"bowl_kg": {bowl_kg}, "hand_step_g": 0.1, "scales": [
-      \{"number": 1, "name": "big", "step_g": {step_g}, "min_kg": {min_kg}, "max_kg": {max_kg}}]}
-    """
 }
 
 test "the sheet warns of salt that's lost to a coarse scale" with scenarios {
@@ -260,15 +209,6 @@ test "the sheet warns of salt that's lost to a coarse scale" with scenarios {
     expect run_command("plant order") == printed("low_salt.txt")
   })
 }
-
-const edge_json = """
-  \{"product": "EDGE", "dough_kg": 170.001,
-    "starter": \{"code": 90, "name": "levain"}, "ingredients": [
-    \{"code": 1, "name": "flour", "flour": true, "percent": 100, "in_starter": 0.8},
-    \{"code": 10, "name": "water", "percent": 66, "in_starter": 0.8},
-    \{"code": 20, "name": "salt", "percent": 2},
-    \{"code": 21, "name": "sugar", "percent": 2.001}]}
-  """
 
 test "a low starter comes first, and exactly nine tenths isn't low" with scenarios {
   with_tool(() => {
@@ -281,37 +221,20 @@ test "a low starter comes first, and exactly nine tenths isn't low" with scenari
   })
 }
 
-// The sample order with a `have_kg`, and 1 percent of an ingredient for each of the letters.
-fn crowded_order(have_kg: Str, letters: Str) -> Text {
-  var extras = "0.004}"
-  for at, letter in letters.char_list() {
-    extras.add(", \{\"code\": {50 + at}, \"name\": \"{letter}\", \"percent\": 1}")
-  }
-
-  edited(edited(order_json, "0.004}", extras), `"levain"`, `"levain", "have_kg": ` + have_kg)
-}
-
 // In 4 batches, the first would weigh 160.065 kg, and the yeast would be a 13th thing to dose.
 test "top-ups don't refuse an order in a count of batches that overfills the bowl" with scenarios {
   with_tool(() => {
-    yeast = `0.004}, {"code": 31, "name": "yeast", "percent": 0.05, "in_starter": 0.05}`
-    write_file(
-      "order",
-      edited(edited(crowded_order("97", "abcdef"), "450", "640"), "0.004}", yeast),
-    )
+    extras = [all_in_starter(31, "yeast", "0.05")] + fillers("abcdef")
+    write_file("order", edited(country_order("97", extras), "450", "640"))
     expect run_command("plant order") == printed("count_overfills_bowl.txt")
   })
-}
-
-fn coarse_hand_plant() -> Text {
-  edited(dedicated_json, `"hand_step_g": 0.1`, `"hand_step_g": 2`)
 }
 
 // In 3 or 4 batches, the water takes two loads.
 test "nor in one whose cards would be too full without them" with scenarios {
   with_tool(() => {
-    write_file("plant", coarse_hand_plant())
-    write_file("order", crowded_order("67.85", "abcdefg"))
+    write_file("plant", with_hand_step(dedicated_json, "2"))
+    write_file("order", country_order("67.85", fillers("abcdefg")))
     expect run_command("plant order") == printed("count_overfills_card.txt")
   })
 }
@@ -319,21 +242,21 @@ test "nor in one whose cards would be too full without them" with scenarios {
 // In 4 batches the rye's top-up is too light to add, which leaves room for the water's two loads.
 test "for a 13th load the fewest batches win, even if a top-up is then left out" with scenarios {
   with_tool(() => {
-    write_file("plant", coarse_hand_plant())
-    write_file("order", crowded_order("68.23", "abcdef"))
+    write_file("plant", with_hand_step(dedicated_json, "2"))
+    write_file("order", country_order("68.23", fillers("abcdef")))
     expect run_command("plant order") == printed("thirteenth_load.txt")
   })
 }
 
 test "a refusal for top-ups names the short starter and what's topped up" with scenarios {
   with_tool(() => {
-    write_file("order", crowded_order("67.85", "abcdefg"))
+    write_file("order", country_order("67.85", fillers("abcdefg")))
     too_many = "13 ingredients have to be dosed, but a card has 12 dosing steps"
     expect run_command("plant order")
       == refused(1, "{too_many}: short of levain, topping up rye flour")
 
     // This recipe is too long for a card with any amount of starter.
-    write_file("order", crowded_order("60", "abcdefgh"))
+    write_file("order", country_order("60", fillers("abcdefgh")))
     expect run_command("plant order") == refused(1, too_many)
   })
 }
@@ -369,25 +292,15 @@ test "a refusal for too many things names each one that the baker can't count in
 test "a shortage of under half a gram is shown to the milligram" with scenarios {
   with_tool(() => {
     write_file("plant", plant_json.utf8_lossy().replace(`"max_kg"`, `"never": [90], "max_kg"`))
-    write_file("order", edited(crowded_order("1.0003", ""), "450", "6.373"))
+    write_file("order", edited(country_order("1.0003"), "450", "6.373"))
     expect run_command("plant order") == printed("slight_shortage.txt")
   })
-}
-
-// An ingredient that's all in the starter.
-fn all_in_starter(code: Int, name: Str, percent: Str) -> Text {
-  "\{\"code\": {code}, \"name\": \"{name}\", \"percent\": {percent}, \"in_starter\": {percent}}"
-}
-
-// Adds ingredients after the ascorbic acid, which is the last of the sample order's.
-fn adding(order: Str, ingredients: [Text]) -> Text {
-  edited(order, "0.004}", "0.004}, " + ingredients.join(", "))
 }
 
 test "the table by scale has the top-ups, but not one that's left out" with scenarios {
   with_tool(() => {
     traces = [all_in_starter(31, "yeast", "0.05"), all_in_starter(32, "malt", "0.0001")]
-    write_file("order", adding(crowded_order("60", ""), traces))
+    write_file("order", country_order("60", traces))
     expect run_command("plant order --by-scale") == printed("top_ups_by_scale.txt")
   })
 }
@@ -395,7 +308,7 @@ test "the table by scale has the top-ups, but not one that's left out" with scen
 test "a refusal for top-ups doesn't count or name one that's left out" with scenarios {
   with_tool(() => {
     traces = [all_in_starter(32, "malt", "0.0001"), all_in_starter(31, "yeast", "0.05")]
-    write_file("order", adding(crowded_order("60", "abcdefg"), traces))
+    write_file("order", country_order("60", traces + fillers("abcdefg")))
     too_many = "14 ingredients have to be dosed, but a card has 12 dosing steps"
     expect run_command("plant order")
       == refused(1, "{too_many}: short of levain, topping up rye flour, yeast")
@@ -404,23 +317,11 @@ test "a refusal for top-ups doesn't count or name one that's left out" with scen
 
 test "a tub that's almost empty brings none of a trace, and the sheet warns of it" with scenarios {
   with_tool(() => {
-    write_file("plant", edited(plant_json, `"hand_step_g": 0.1`, `"hand_step_g": 1`))
-    write_file("order", adding(crowded_order("0.003", ""), [all_in_starter(31, "yeast", "0.0001")]))
+    write_file("plant", with_hand_step(plant_json, "1"))
+    write_file("order", country_order("0.003", [all_in_starter(31, "yeast", "0.0001")]))
     expect run_command("plant order") == printed("almost_empty_tub.txt")
   })
 }
-
-const no_scales_json = """
-  \{"bowl_kg": 40, "hand_step_g": 0.1, "hand_max_kg": null, "bowl_min_kg": null, "scales": []}
-  """
-
-const hand_json = """
-  \{"product": "HAND-1", "dough_kg": 17.2,
-    "starter": \{"code": 90, "name": "levain", "have_kg": null}, "ingredients": [
-    \{"code": 1, "name": "flour", "flour": true, "percent": 100, "in_starter": 10},
-    \{"code": 10, "name": "water", "percent": 70, "in_starter": 10},
-    \{"code": 20, "name": "salt", "percent": 2}]}
-  """
 
 test "with no scales it's all added by hand, and a null counts as left out" with scenarios {
   with_tool(() => {
@@ -430,13 +331,6 @@ test "with no scales it's all added by hand, and a null counts as left out" with
   })
 }
 
-const brim_json = """
-  \{"product": "BRIM", "dough_kg": 320, "ingredients": [
-    \{"code": 1, "name": "flour", "flour": true, "percent": 100},
-    \{"code": 10, "name": "water", "percent": 65},
-    \{"code": 20, "name": "salt", "percent": 2}]}
-  """
-
 test "a leftover step takes a third batch, and the first of two equal scales wins" with scenarios {
   with_tool(() => {
     bench = `{"number": 9, "name": "bench", "step_g": 1, "min_kg": 0.05, "max_kg": 4}`
@@ -445,11 +339,6 @@ test "a leftover step takes a third batch, and the first of two equal scales win
     expect run_command("plant order") == printed("leftover_step.txt")
   })
 }
-
-const flour_json = """
-  \{"product": "MANY", "dough_kg": 65536, "ingredients": [
-    \{"code": 1, "name": "flour", "flour": true, "percent": 100}]}
-  """
 
 test "one batch more than cards can number exits with 1" with scenarios {
   with_tool(() => {
