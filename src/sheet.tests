@@ -20,7 +20,7 @@ test "a name can't put control characters on the sheet" {
   expect not sheet_for(order).contains("\u{1b}")
 }
 
-test "nor can the name of a starter that's short" {
+test "a short starter's name can't put control characters on the sheet" {
   var order = having(sample_order(), 60_000_000)
   if edit order.starter is some(starter) { starter.name = "le\nvain\u{1b}" }
   expect sheet_for(order).lines()[1]
