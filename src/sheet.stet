@@ -3,61 +3,68 @@ import unicode
 import ./deck { Deck }
 import ./old_cards { View, Weighing }
 import ./order { Order }
-import ./plan { Plan }
+import ./plan { Line, Plan }
 import ./plant { Plant }
 import ./weights { rounded, show, show_rounded }
+
+// What the whole order gets of one ingredient, and what it should get, in milligrams. The table of
+// totals and the warnings both show these, so they always agree.
+data Total { name: Text, fresh: Int, in_starter: Int, target: Int }
+
+fn Total.weight(self) -> Int { @fresh + @in_starter }
 
 pub fn text(plant: Plant, order: Order, plan: Plan, deck: Deck, by_scale: Bool = false) -> Text {
   dough = deck.views.sum(weight_of)
   batches = plan.batches.with_noun("batch", "batches")
   title = "{order.product}: {show(dough)} of dough in {batches}\n"
-  var sections: List<Text> = [title + shortage(order, plan) + low_totals(order, plan)]
+  totals = totals_of(order, plan)
+  var sections: List<Text> = [title + warnings(order, plan, totals)]
   for alike in deck.views.chunks_by(view => view.weighings) {
     sections.push(heading(alike) + doses(plan, alike[0].weighings))
   }
 
-  sections.push(totals(order, plan))
+  sections.push(totals_table(totals))
   if by_scale { sections.push(scale_totals(plant, plan)) }
   sections.push("The old reader sees the same on both writers' cards.\n")
   sections.join("\n")
 }
 
-// Dough that's short of starter rises more slowly, so the baker gets a line about it.
-fn shortage(order: Order, plan: Plan) -> Text {
-  starter = plan.starter else return ""
-  if not order.is_short_of_starter() { return "" }
+fn totals_of(order: Order, plan: Plan) -> List<Total> {
+  parts = order.parts()
+  order.ingredients.map(ingredient => Total {
+    name: ingredient.name,
+    fresh: plan.fresh_dosed(ingredient.code),
+    in_starter: ingredient.weight_in_starter(parts, plan.starter_dosed()),
+    target: order.target(parts, ingredient),
+  })
+}
+
+// The lines under the title: at most one for the starter, and then one for each low ingredient.
+fn warnings(order: Order, plan: Plan, totals: [Total]) -> Text {
+  var lines = totals.filter_map(total => low_warning(total.name, total.weight(), total.target))
+  if plan.starter is some(starter) and starter_warning(order, starter) is some(line) {
+    lines.insert(0, line)
+  }
+
+  // As a table, they get the same care over control characters as every other line with a name.
+  unicode.format_table(lines.map(line => [line]), [:left])
+}
+
+// Dough that's short of starter rises more slowly, so the baker is told of any shortage.
+fn starter_warning(order: Order, starter: Line) -> Text? {
   dosed = starter.weight()
   in_recipe = order.starter_in_recipe()
+  if not order.is_short_of_starter() { return low_warning(starter.name, dosed, in_recipe) }
 
   // Rounding mustn't hide the shortage.
   shown = if rounded(in_recipe) > dosed { rounded(in_recipe) } else { in_recipe }
-  line = "Short of {starter.name}: {show(dosed)} instead of {show(shown)}"
-
-  // As a table, it gets the same care over control characters as every other line with a name.
-  unicode.format_table([[line]], [:left])
+  "Short of {starter.name}: {show(dosed)} instead of {show(shown)}"
 }
 
 // One step can be much of an ingredient, so a total that's within a step can still spoil the dough.
-fn low_totals(order: Order, plan: Plan) -> Text {
-  var rows = List<List<Text>>()
-  if plan.starter is some(starter) and not order.is_short_of_starter() {
-    warn_if_low(edit rows, starter.name, starter.weight(), order.starter_in_recipe())
-  }
-
-  parts = order.parts()
-  for ingredient in order.ingredients {
-    total =
-      plan.fresh_dosed(ingredient.code) + ingredient.weight_in_starter(parts, plan.starter_dosed())
-    warn_if_low(edit rows, ingredient.name, total, order.target(parts, ingredient))
-  }
-
-  unicode.format_table(rows, [:left])
-}
-
-fn warn_if_low(edit rows: List<List<Text>>, name: Str, total: Int, target: Int) {
-  if total * 10 < target * 9 {
-    rows.push(["Low on {name}: {show_rounded(total)} instead of {show_rounded(target)}"])
-  }
+fn low_warning(name: Str, total: Int, target: Int) -> Text? {
+  if total * 10 >= target * 9 { return none }
+  "Low on {name}: {show_rounded(total)} instead of {show_rounded(target)}"
 }
 
 fn weight_of(view: View) -> Int { view.weighings.sum(weighing => weighing.milligrams) }
@@ -81,15 +88,11 @@ fn doses(plan: Plan, weighings: [Weighing]) -> Text {
   unicode.format_table(rows, [:left, :left, :left, :right])
 }
 
-fn totals(order: Order, plan: Plan) -> Text {
+fn totals_table(totals: [Total]) -> Text {
   var rows: List<List<Text>> = [["Whole order", "fresh", "in starter", "total", "target"]]
-  parts = order.parts()
-  for ingredient in order.ingredients {
-    fresh = plan.fresh_dosed(ingredient.code)
-    in_starter = ingredient.weight_in_starter(parts, plan.starter_dosed())
-    amounts = [fresh, in_starter, fresh + in_starter, order.target(parts, ingredient)]
-    var row: List<Text> = ["  {ingredient.name}"]
-    for amount in amounts {
+  for total in totals {
+    var row: List<Text> = ["  {total.name}"]
+    for amount in [total.fresh, total.in_starter, total.weight(), total.target] {
       row.push(if amount == 0 { "-" } else { show_rounded(amount) })
     }
 

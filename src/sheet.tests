@@ -11,6 +11,11 @@ fn sheet_for(order: Order) -> Text {
   text(sample_plant(), order, plan, decks.write(sample_plant(), plan))
 }
 
+fn warnings_for(plant: Plant, order: Order) -> Text {
+  plan = planning.make(plant, order)
+  warnings(order, plan, totals_of(order, plan))
+}
+
 test "the sample's sheet" { expect sheet_for(sample_order()) == order_sheet.utf8_lossy() }
 
 test "a name can't put control characters on the sheet" {
@@ -35,15 +40,17 @@ test "a shortage is shown even if the doses are those of a full tub" {
 test "a shortage gives the doses exactly, and rounds only the recipe's weight" {
   plant = Plant { ..sample_plant(), scales: [], bowl_kg: 20 }
   order = having(sample_order(), 60_000_199)
-  plan = planning.make(plant, order)
-  expect shortage(order, plan) == "Short of levain: 60.0001 kg instead of 70.638 kg\n"
+  expect warnings_for(plant, order) == "Short of levain: 60.0001 kg instead of 70.638 kg\n"
 }
 
 test "a recipe's weight that rounds to the dosed one is shown to the milligram" {
   plant = Plant { ..sample_plant(), scales: [] }
   order = having(Order { ..sample_order(), dough_kg: 6.373 }, 1_000_000)
-  plan = planning.make(plant, order)
-  expect shortage(order, plan) == "Short of levain: 1 kg instead of 1.000389 kg\n"
+  expect warnings_for(plant, order) == """
+    Short of levain: 1 kg instead of 1.000389 kg
+    Low on ascorbic acid: 0.1 g instead of 0.148 g
+
+    """
 }
 
 // The warnings for 100 kg of flour with some salt, where a hand step is the only resolution.
@@ -55,7 +62,7 @@ fn low_salt(hand_step_g: Step, percent: Percent, name: Str = "salt") -> Text {
 
   dough_kg = Kilograms.units(100 * (1_000_000 + percent.units))
   order = Order { product: "PLAIN", dough_kg, starter: none, ingredients }
-  low_totals(order, planning.make(Plant { bowl_kg: 160, hand_step_g, scales: [] }, order))
+  warnings_for(Plant { bowl_kg: 160, hand_step_g, scales: [] }, order)
 }
 
 test "a total is judged in milligrams, and only then rounded to the gram" {
@@ -78,8 +85,11 @@ test "a total of nothing is shown as 0 g" {
     in_starter: 0.0001,
   })
 
-  plan = planning.make(Plant { ..sample_plant(), hand_step_g: 1 }, order)
-  expect low_totals(order, plan) == "Low on yeast: 0 g instead of 0.261 g\n"
+  expect warnings_for(Plant { ..sample_plant(), hand_step_g: 1 }, order) == """
+    Short of levain: 3 g instead of 70.638 kg
+    Low on yeast: 0 g instead of 0.261 g
+
+    """
 }
 
 test "a sheet with no starter, and two loads of flour in its one batch" {
