@@ -1,4 +1,4 @@
-import ./samples { edited, order_json, sample_order }
+import ./samples { edited, order_json, order_refusal, sample_order }
 
 const kilogram = 1_000_000
 
@@ -11,11 +11,6 @@ fn fresh_weights(order: Order, starter: Milligrams) -> List<Int> {
 
 fn with_tub(have_kg: Str) -> Order {
   json.decode_strict<Order>(edited(order_json, `"levain"`, `"levain", "have_kg": ` + have_kg))
-}
-
-fn refusal(from: Str, to: Str) -> Text {
-  _ = json.decode_strict<Order>(edited(order_json, from, to)) catch e { return "{e}" }
-  "accepted"
 }
 
 test "the starter's flour and water are deducted once" {
@@ -40,7 +35,7 @@ test "we're only short below the recipe's weight, rounded down to the milligram"
 
 test "a bad have_kg is refused by name" {
   weight = each("0", "-1", "1000000.000001", "0.0000001", "true", "[60]")
-  expect refusal(`"levain"`, `"levain", "have_kg": ` + weight).contains("starter.have_kg")
+  expect order_refusal(`"levain"`, `"levain", "have_kg": ` + weight).contains("starter.have_kg")
 }
 
 test "without a starter, everything is weighed fresh" {
@@ -51,18 +46,18 @@ test "without a starter, everything is weighed fresh" {
 }
 
 test "an order that doesn't add up is refused" {
-  expect refusal(`"percent": 95`, `"percent": 94`).contains("the flours must add up to 100")
-  expect refusal(`"percent": 2}`, `"percent": 0}`).contains("percent must be above 0")
-  expect refusal(`"percent": 2}`, `"percent": -2}`).contains("must be 0 to 1000")
-  expect refusal(`"in_starter": 5`, `"in_starter": 6`).contains("can't be more than percent")
-  expect refusal(`"code": 20`, `"code": 10`).contains("two ingredients have the same code")
-  expect refusal(`"code": 20`, `"code": 90`).contains("can't also be an ingredient")
-  expect refusal(`"starter": {"code": 90, "name": "levain"},`, "").contains("given together")
-  expect refusal("450", "0").contains("must be above 0")
-  expect refusal("COUNTRY", "country").contains("1 to 8 capitals")
+  expect order_refusal(`"percent": 95`, `"percent": 94`).contains("the flours must add up to 100")
+  expect order_refusal(`"percent": 2}`, `"percent": 0}`).contains("percent must be above 0")
+  expect order_refusal(`"percent": 2}`, `"percent": -2}`).contains("must be 0 to 1000")
+  expect order_refusal(`"in_starter": 5`, `"in_starter": 6`).contains("can't be more than percent")
+  expect order_refusal(`"code": 20`, `"code": 10`).contains("two ingredients have the same code")
+  expect order_refusal(`"code": 20`, `"code": 90`).contains("can't also be an ingredient")
+  expect order_refusal(`"starter": {"code": 90, "name": "levain"},`, "").contains("given together")
+  expect order_refusal("450", "0").contains("must be above 0")
+  expect order_refusal("COUNTRY", "country").contains("1 to 8 capitals")
 }
 
 test "a misspelled field or a percentage that would be rounded is refused" {
-  expect refusal(`"in_starter": 12`, `"instarter": 12`).contains("instarter")
-  expect refusal("0.004", "0.00004").contains("ingredients[4].percent")
+  expect order_refusal(`"in_starter": 12`, `"instarter": 12`).contains("instarter")
+  expect order_refusal("0.004", "0.00004").contains("ingredients[4].percent")
 }

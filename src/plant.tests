@@ -1,4 +1,4 @@
-import ./samples { codes, edited, plant_json, sample_order, sample_plant }
+import ./samples { codes, edited, plant_json, plant_refusal, sample_order, sample_plant }
 
 const gram = 1000
 const kilogram = 1_000_000
@@ -16,11 +16,6 @@ fn taken(lists: Str) -> List<Int> {
   plant = json.decode_strict<Plant>(edited(plant_json, `"silo"`, `"silo", ` + lists))
   all: List<IngredientCode> = [1, 2, 10, 20, 90]
   all.filter(code => plant.scales[0].takes(sample_order(), code)).map(code => Int(code))
-}
-
-fn refusal(from: Str, to: Str) -> Text {
-  _ = json.decode_strict<Plant>(edited(plant_json, from, to)) catch e { return "{e}" }
-  "accepted"
 }
 
 test "the finest scale that takes it in one load is chosen" {
@@ -68,15 +63,15 @@ test "one step too many for a scale makes two equal loads" {
 }
 
 test "a plant that can't be used is refused" {
-  expect refusal(`"number": 2`, `"number": 1`).contains("two scales have the same number")
-  expect refusal(`"number": 2`, `"number": 0`).contains("scale 0 is kept for hand additions")
-  expect refusal(`"number": 2`, `"number": 16`).contains("must be 0 to 15")
-  expect refusal(`"step_g": 20`, `"step_g": 0`).contains("must be above 0")
-  expect refusal(`"min_kg": 1,`, `"min_kg": 1.01,`).contains("min_kg must be a whole number")
-  expect refusal(`"max_kg": 40`, `"max_kg": 40.01`).contains("max_kg must be a whole number")
-  expect refusal(`"max_kg": 40`, `"max_kg": 1.98`).contains("at least twice min_kg")
-  expect refusal(`"max_kg": 3`, `"max_kg": 65.536`).contains("at most 65535 steps")
-  expect refusal(`"max_kg": 3`, `"max_kg": 65.535`) == "accepted"
+  expect plant_refusal(`"number": 2`, `"number": 1`).contains("two scales have the same number")
+  expect plant_refusal(`"number": 2`, `"number": 0`).contains("scale 0 is kept for hand additions")
+  expect plant_refusal(`"number": 2`, `"number": 16`).contains("must be 0 to 15")
+  expect plant_refusal(`"step_g": 20`, `"step_g": 0`).contains("must be above 0")
+  expect plant_refusal(`"min_kg": 1,`, `"min_kg": 1.01,`).contains("min_kg must be a whole number")
+  expect plant_refusal(`"max_kg": 40`, `"max_kg": 40.01`).contains("max_kg must be a whole number")
+  expect plant_refusal(`"max_kg": 40`, `"max_kg": 1.98`).contains("at least twice min_kg")
+  expect plant_refusal(`"max_kg": 3`, `"max_kg": 65.536`).contains("at most 65535 steps")
+  expect plant_refusal(`"max_kg": 3`, `"max_kg": 65.535`) == "accepted"
 }
 
 test "a scale takes nothing but what its only lists, and the starter by its own code" {
@@ -98,19 +93,19 @@ test "a scale takes nothing that its never lists, nor a starter that contains an
 
 test "a code that's out of range, or given twice on one scale, is refused" {
   for lists in [`"only": [0]`, `"only": [4096]`, `"never": [1, -1]`, `"never": [4096]`] {
-    expect refusal(`"silo"`, `"silo", ` + lists).contains("must be 1 to 4095")
+    expect plant_refusal(`"silo"`, `"silo", ` + lists).contains("must be 1 to 4095")
   }
 
   for lists in [`"only": [1, 2, 1]`, `"never": [7, 7]`, `"only": [1, 2], "never": [3, 2]`] {
-    expect refusal(`"silo"`, `"silo", ` + lists).contains("a code is given twice")
+    expect plant_refusal(`"silo"`, `"silo", ` + lists).contains("a code is given twice")
   }
 
-  expect refusal(`"silo"`, `"silo", "barred": [1]`).contains("isn't allowed here")
+  expect plant_refusal(`"silo"`, `"silo", "barred": [1]`).contains("isn't allowed here")
 }
 
 test "the limits are weights like the bowl's, and the least batch is no more than the bowl" {
-  expect refusal("160", `160, "bowl_min_kg": 160, "hand_max_kg": 200`) == "accepted"
-  expect refusal("160", `160, "bowl_min_kg": 160.000001`).contains("can't be above bowl_kg")
-  expect refusal("160", `160, "bowl_min_kg": 0`).contains("must be above 0")
-  expect refusal("160", `160, "hand_max_kg": 0`).contains("must be above 0")
+  expect plant_refusal("160", `160, "bowl_min_kg": 160, "hand_max_kg": 200`) == "accepted"
+  expect plant_refusal("160", `160, "bowl_min_kg": 160.000001`).contains("can't be above bowl_kg")
+  expect plant_refusal("160", `160, "bowl_min_kg": 0`).contains("must be above 0")
+  expect plant_refusal("160", `160, "hand_max_kg": 0`).contains("must be above 0")
 }

@@ -7,7 +7,7 @@ import ./old_cards { OldCards, Resolutions, View, Weighing }
 import ./order { Ingredient, Order, Percent, Starter }
 import ./plan
 import ./plant { Plant, Scale }
-import ./samples { dedicated_plant, sample_order, sample_plant }
+import ./samples { dedicated_plant, on_cards, sample_order, sample_plant }
 import ./sketches { Fraction, OrderSketch, PlantSketch, having, starter_code, starter_in_recipe }
 import ./weights { Grams, Kilograms }
 
@@ -22,11 +22,11 @@ fn read_back(plant: Plant, bytes: [u8]) -> List<View> {
   bytes.chunks(64).map(card => OldCards.read(steps, card))
 }
 
-fn weighings_of(views: [View], code: Int) -> List<Weighing> {
-  views.flat_map(view => view.weighings.filter(weighing => weighing.ingredient == code))
+fn first_load(views: [View], code: Int) -> Weighing? {
+  views.flat_map(view => view.weighings).first_where(weighing => weighing.ingredient == code)
 }
 
-fn total(weighings: [Weighing]) -> Int { weighings.sum(weighing => weighing.milligrams) }
+fn batch_weight(view: View) -> Int { view.weighings.sum(weighing => weighing.milligrams) }
 
 fn scale_of(plant: Plant, weighing: Weighing) -> read Scale? {
   plant.scales.first_where(scale => scale.number == weighing.scale)
@@ -48,13 +48,13 @@ fn is_welcome(scale: Scale, order: Order, code: Int) -> Bool {
 
 fn expect_batches_fit(plant: Plant, order: Order, views: [View]) {
   for view in views {
-    expect total(view.weighings) <= plant.bowl_kg.units
+    expect batch_weight(view) <= plant.bowl_kg.units
     for weighing in view.weighings {
       if scale_of(plant, weighing) is some(scale) {
         expect is_welcome(scale, order, weighing.ingredient)
         expect scale.min_kg.units <= weighing.milligrams <= scale.max_kg.units
       } else {
-        whole_order = total(weighings_of(views, weighing.ingredient))
+        whole_order = on_cards(views, weighing.ingredient)
         welcoming = plant.scales.filter(scale => is_welcome(scale, order, weighing.ingredient))
         expect welcoming.all(scale => whole_order < scale.min_kg.units * views.size)
       }
@@ -63,9 +63,9 @@ fn expect_batches_fit(plant: Plant, order: Order, views: [View]) {
 }
 
 fn expect_even_batches(views: [View], code: Int, step: Int) {
-  whole_order = total(weighings_of(views, code))
+  whole_order = on_cards(views, code)
   for at in 0..views.size {
-    in_batch = total(weighings_of(views[at..at + 1], code))
+    in_batch = on_cards(views[at..at + 1], code)
     expect (in_batch * views.size - whole_order).abs() < step * views.size
   }
 }
@@ -81,32 +81,34 @@ fn expect_totals_on_target(plant: Plant, order: Order, views: [View]) {
   dough = i128(order.dough_kg.units)
   percent_sum = i128(order.ingredients.sum(item => item.percent.units))
   starter_sum = i128(order.ingredients.sum(item => item.in_starter.units))
-  starter = weighings_of(views, starter_code)
-  expect starter.is_empty() == (starter_sum == 0)
-  if starter.first() is some(load) {
+  starter = on_cards(views, starter_code)
+  starter_load = first_load(views, starter_code)
+  expect (starter_load is none) == (starter_sum == 0)
+  if starter_load is some(load) {
     step = step_of(plant, load)
     if short_tub(order) is some(have) {
-      expect 0 <= have - total(starter) < step
+      expect 0 <= have - starter < step
     } else {
-      expect 0 <= dough * starter_sum - percent_sum * total(starter) < percent_sum * step
+      expect 0 <= dough * starter_sum - percent_sum * starter < percent_sum * step
     }
 
-    if order.starter?.have_kg is some(have) { expect total(starter) <= have.units }
+    if order.starter?.have_kg is some(have) { expect starter <= have.units }
     expect_even_batches(views, starter_code, step)
   }
 
   divisor = max(starter_sum, 1)
   for item in order.ingredients {
-    fresh = weighings_of(views, item.code)
+    fresh = on_cards(views, item.code)
+    fresh_load = first_load(views, item.code)
     if item.in_starter < item.percent {
-      expect not fresh.is_empty()
+      expect fresh_load is not none
     } else if short_tub(order) is none {
-      expect fresh.is_empty()
+      expect fresh_load is none
     }
 
-    dosed = (divisor * total(fresh) + i128(total(starter)) * item.in_starter.units) * percent_sum
+    dosed = (divisor * fresh + i128(starter) * item.in_starter.units) * percent_sum
     target = divisor * dough * item.percent.units
-    step = step_of(plant, if fresh.is_empty() { starter[0] } else { fresh[0] })
+    step = step_of(plant, fresh_load else starter_load else panic("nothing brings it"))
     expect 0 <= target - dosed < divisor * percent_sum * step
     expect_even_batches(views, item.code, step)
   }
@@ -214,11 +216,11 @@ test "an order is refused exactly when one of its cards breaks a limit" (
   order = order_sketch.build()
   planned = plan.make(free, order) catch :too_light(_, _) { return }
   views = read_back(free, deck.write(free, planned).bytes)
-  lightest = views.map(view => total(view.weighings)).min() else panic("a deck has cards")
+  lightest = views.map(view => batch_weight(view)).min() else panic("a deck has cards")
   by_hand = views.flat_map(
     view => view.weighings
       .filter(weighing => weighing.scale == 0)
-      .map(weighing => total(weighings_of([view], weighing.ingredient)))
+      .map(weighing => on_cards([view], weighing.ingredient))
   )
 
   for (hand_margin, bowl_margin) in [(0, 0), (1, 1), (-1, 0), (0, -1), (-1, -1)] {
@@ -272,7 +274,7 @@ test "an order that fills its bowls to the brim takes no extra batch" (
 
   plant = Plant { ..sample_plant(), bowl_kg: Kilograms(100 + water + starter) }
   views = deck.write(plant, plan.make(plant, order)).views
-  expect views.map(view => total(view.weighings)) == List.filled(bowls, plant.bowl_kg.units)
+  expect views.map(view => batch_weight(view)) == List.filled(bowls, plant.bowl_kg.units)
   expect_rules_kept(plant, order)
 }
 

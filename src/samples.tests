@@ -1,6 +1,7 @@
-// The files in examples/, for other tests to use.
-import json
+// The files in examples/, and the helpers that several modules' tests share.
+import json { Json }
 import ./card { IngredientCode }
+import ./old_cards { View }
 import ./order { Order }
 import ./plant { Codes, Plant }
 
@@ -21,4 +22,18 @@ pub fn edited(sample: [u8], from: Str, to: Str) -> Text {
   text = sample.utf8_lossy()
   expect text.count(from) == 1
   text.replace(from, to)
+}
+
+// Why a sample can't be read once it's been edited, or "accepted" if it can.
+fn refusal<T: Json + Owned>(sample: [u8], from: Str, to: Str) -> Text {
+  _ = json.decode_strict<T>(edited(sample, from, to)) catch e { return "{e}" }
+  "accepted"
+}
+
+pub fn plant_refusal(from: Str, to: Str) -> Text { refusal<Plant>(plant_json, from, to) }
+pub fn order_refusal(from: Str, to: Str) -> Text { refusal<Order>(order_json, from, to) }
+
+// The milligrams of one thing on all of these cards.
+pub fn on_cards(views: [View], code: Int) -> Int {
+  views.sum(view => view.weighings.filter(it => it.ingredient == code).sum(it => it.milligrams))
 }

@@ -2,7 +2,7 @@ import ./deck as decks
 import ./order { Ingredient, Percent }
 import ./plan as planning
 import ./plant { Step }
-import ./samples { edited, order_sheet, sample_order, sample_plant }
+import ./samples { edited, on_cards, order_sheet, sample_order, sample_plant }
 import ./sketches { Fraction, OrderSketch, PlantSketch, having, starter_code, starter_in_recipe }
 import ./weights { Grams, Kilograms }
 
@@ -164,10 +164,6 @@ fn expect_total(printed: Str, exact: i128) {
   expect (exact - read_weight(printed)).abs() <= if exact < 1_000_000 { 0 } else { 500 }
 }
 
-fn on_cards(views: [View], code: Int) -> Int {
-  views.sum(view => view.weighings.filter(it => it.ingredient == code).sum(it => it.milligrams))
-}
-
 // Under its first line, the sheet has to warn of just what the cards are short of or low on.
 fn expect_warnings(order: Order, views: [View], sheet: Str) {
   var warnings = sheet.split_text("\n\n")[0].lines()[1..].map(line => "{line}")
@@ -217,8 +213,7 @@ test "a baker reads the cards' doses and totals on the sheet" (
   sections = sheet.split_text("\n\n")
   expect read_batches(sections[1..sections.size - 2]) == deck.views.map(view => view.weighings)
 
-  dosed = deck.views.flat_map(view => view.weighings)
-  starter = i128(dosed.filter(it => it.ingredient == starter_code).sum(it => it.milligrams))
+  starter = i128(on_cards(deck.views, starter_code))
   expect_warnings(order, deck.views, sheet)
 
   percent_sum = order.ingredients.sum(item => item.percent.units)
@@ -227,7 +222,7 @@ test "a baker reads the cards' doses and totals on the sheet" (
   expect rows.size == order.ingredients.size
   for at, item in order.ingredients {
     [name, fresh, in_starter, total, target] = cells(rows[at]) else panic("not a row of totals")
-    weighed = dosed.filter(it => it.ingredient == item.code).sum(it => it.milligrams)
+    weighed = on_cards(deck.views, item.code)
     brought = starter * item.in_starter.units / max(starter_sum, 1)
     expect name == item.name
     expect_total(fresh, weighed)
