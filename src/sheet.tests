@@ -6,10 +6,18 @@ import ./samples { edited, on_cards, order_sheet, sample_order, sample_plant }
 import ./sketches { Fraction, OrderSketch, PlantSketch, having, starter_code, starter_in_recipe }
 import ./weights { Grams, Kilograms }
 
-fn sheet_for(order: Order) -> Text {
-  plan = planning.make(sample_plant(), order)
-  text(sample_plant(), order, plan, decks.write(sample_plant(), plan))
+// An order's plan and cards, and its sheet without the table by scale.
+data Made { plan: Plan, deck: Deck, sheet: Text }
+
+// This fails as the planner does.
+fn make_all(plant: Plant, order: Order) -> Made {
+  plan = planning.make(plant, order)
+  deck = decks.write(plant, plan)
+  sheet = text(plant, order, plan, deck)
+  Made { plan, deck, sheet }
 }
+
+fn sheet_for(order: Order) -> Text { make_all(sample_plant(), order).sheet }
 
 fn warnings_for(plant: Plant, order: Order) -> Text {
   plan = planning.make(plant, order)
@@ -160,18 +168,33 @@ fn read_batches(sections: [Str]) -> List<List<Weighing>> {
 }
 
 // A weight in the table of totals is rounded down to the milligram, and from 1 kg to the gram.
-fn expect_total(printed: Str, exact: i128) {
+fn expect_total(printed: Str, exact: Int) {
   expect (exact - read_weight(printed)).abs() <= if exact < 1_000_000 { 0 } else { 500 }
 }
 
+data Expected { name: Text, fresh: Int, in_starter: Int, target: Int }
+
+// Each ingredient's totals, worked out from the cards and with none of the sheet's code.
+fn expected_totals(order: Order, views: [View]) -> List<Expected> {
+  starter = i128(on_cards(views, starter_code))
+  percent_sum = order.ingredients.sum(item => item.percent.units)
+  starter_sum = order.ingredients.sum(item => item.in_starter.units)
+  order.ingredients.map(item => Expected {
+    name: item.name,
+    fresh: on_cards(views, item.code),
+    in_starter: Int(starter * item.in_starter.units / max(starter_sum, 1)),
+    target: Int(i128(order.dough_kg.units) * item.percent.units / percent_sum),
+  })
+}
+
 // Under its first line, the sheet has to warn of just what the cards are short of or low on.
-fn expect_warnings(order: Order, views: [View], sheet: Str) {
-  var warnings = sheet.split_text("\n\n")[0].lines()[1..].map(line => "{line}")
-  starter = on_cards(views, starter_code)
+fn expect_warnings(order: Order, made: Made) {
+  var lines = made.sheet.split_text("\n\n")[0].lines()[1..].map(line => "{line}")
+  starter = on_cards(made.deck.views, starter_code)
   recipe = starter_in_recipe(order)
   var judged = List<(Text, Int, Int)>()
   if order.starter?.have_kg is some(have) and have.units < recipe {
-    weights = warnings[0].strip_prefix("Short of starter: ") else panic("not a shortage")
+    weights = lines[0].strip_prefix("Short of starter: ") else panic("not a shortage")
     (in_doses, some(in_recipe)) = weights.cut_text(" instead of ") else panic("not two weights")
     expect read_weight(in_doses) == starter
     expect read_weight(in_recipe) > starter
@@ -180,20 +203,16 @@ fn expect_warnings(order: Order, views: [View], sheet: Str) {
     as_total = show_rounded(recipe)
     expect in_recipe == if read_weight(as_total) > starter { as_total } else { show(recipe) }
     expect_total(in_recipe, recipe)
-    _ = warnings.remove(0)
+    _ = lines.remove(0)
   } else {
     judged.push(("starter", starter, recipe))
   }
 
-  percent_sum = order.ingredients.sum(item => item.percent.units)
-  starter_sum = order.ingredients.sum(item => item.in_starter.units)
-  for item in order.ingredients {
-    brought = Int(i128(starter) * item.in_starter.units / max(starter_sum, 1))
-    target = Int(i128(order.dough_kg.units) * item.percent.units / percent_sum)
-    judged.push((item.name, on_cards(views, item.code) + brought, target))
+  for it in expected_totals(order, made.deck.views) {
+    judged.push((it.name, it.fresh + it.in_starter, it.target))
   }
 
-  expect warnings
+  expect lines
     == judged
       .filter(((_, total, target)) => target - total > target / 10)
       .map(((name, total, target)) => {
@@ -205,30 +224,22 @@ test "a baker reads the cards' doses and totals on the sheet" (
   plant_sketch: PlantSketch,
   order_sketch: OrderSketch,
 ) {
-  plant = plant_sketch.build()
   order = order_sketch.build()
-  plan = planning.make(plant, order) catch :too_light(_, _) { return }
-  deck = decks.write(plant, plan)
-  sheet = text(plant, order, plan, deck)
-  sections = sheet.split_text("\n\n")
-  expect read_batches(sections[1..sections.size - 2]) == deck.views.map(view => view.weighings)
+  made = make_all(plant_sketch.build(), order) catch :too_light(_, _) { return }
+  views = made.deck.views
+  sections = made.sheet.split_text("\n\n")
+  expect read_batches(sections[1..sections.size - 2]) == views.map(view => view.weighings)
+  expect_warnings(order, made)
 
-  starter = i128(on_cards(deck.views, starter_code))
-  expect_warnings(order, deck.views, sheet)
-
-  percent_sum = order.ingredients.sum(item => item.percent.units)
-  starter_sum = order.ingredients.sum(item => item.in_starter.units)
   rows = sections[sections.size - 2].lines()[1..]
   expect rows.size == order.ingredients.size
-  for at, item in order.ingredients {
+  for at, expected in expected_totals(order, views) {
     [name, fresh, in_starter, total, target] = cells(rows[at]) else panic("not a row of totals")
-    weighed = on_cards(deck.views, item.code)
-    brought = starter * item.in_starter.units / max(starter_sum, 1)
-    expect name == item.name
-    expect_total(fresh, weighed)
-    expect_total(in_starter, brought)
-    expect_total(total, weighed + brought)
-    expect_total(target, i128(order.dough_kg.units) * item.percent.units / percent_sum)
+    expect name == expected.name
+    expect_total(fresh, expected.fresh)
+    expect_total(in_starter, expected.in_starter)
+    expect_total(total, expected.fresh + expected.in_starter)
+    expect_total(target, expected.target)
   }
 }
 
@@ -241,9 +252,8 @@ test "nothing on a small order's cards is under nine tenths of its target withou
   plant = plant_sketch.build()
   small = Order { ..order_sketch.recipe(), dough_kg: Kilograms.units(20_011 * size) }
   for order in [small, having(small, starter_in_recipe(small) / 2 + 1)] {
-    plan = planning.make(plant, order) catch :too_light(_, _) { continue }
-    deck = decks.write(plant, plan)
-    expect_warnings(order, deck.views, text(plant, order, plan, deck))
+    made = make_all(plant, order) catch :too_light(_, _) { continue }
+    expect_warnings(order, made)
   }
 }
 
@@ -253,9 +263,8 @@ test "the slightest shortage still reads as one" (sketch: OrderSketch, milligram
   plant = Plant { bowl_kg: 160, hand_step_g: each(0.1, 1), scales: [] }
   recipe = sketch.recipe()
   order = having(recipe, max(starter_in_recipe(recipe) - milligrams, 1))
-  plan = planning.make(plant, order) catch :too_light(_, _) { return }
-  deck = decks.write(plant, plan)
-  expect_warnings(order, deck.views, text(plant, order, plan, deck))
+  made = make_all(plant, order) catch :too_light(_, _) { return }
+  expect_warnings(order, made)
 }
 
 test "the table by scale adds up the cards' doses, and changes nothing else on the sheet" (
@@ -264,16 +273,15 @@ test "the table by scale adds up the cards' doses, and changes nothing else on t
 ) {
   plant = plant_sketch.build()
   order = order_sketch.build()
-  plan = planning.make(plant, order) catch :too_light(_, _) { return }
-  deck = decks.write(plant, plan)
-  sheet = text(plant, order, plan, deck, by_scale: true)
+  made = make_all(plant, order) catch :too_light(_, _) { return }
+  sheet = text(plant, order, made.plan, made.deck, by_scale: true)
   var sections = sheet.split_text("\n\n")
   rows = sections.remove(sections.size - 2).lines()
-  expect sections.join("\n\n") == text(plant, order, plan, deck)
+  expect sections.join("\n\n") == made.sheet
   expect rows[0] == "By scale"
 
   var sums = Map<(u16, u8), Int>()
-  for view in deck.views {
+  for view in made.deck.views {
     for it in view.weighings {
       sums.get_or_insert((it.ingredient, it.scale), 0) += it.milligrams
     }
@@ -297,14 +305,14 @@ test "an order with enough starter gets the same answers as one that doesn't say
   plant = plant_sketch.build()
   order = order_sketch.recipe()
   stocked = having(order, max(starter_in_recipe(order), 1) + each(0, 1, 1_000_000_000))
-  plan = planning.make(plant, order) catch :too_light(name, batches) {
+  made = make_all(plant, order) catch :too_light(name, batches) {
     expect planning.make(plant, stocked) fails :too_light(name, batches)
     return
   }
 
-  expect planning.make(plant, stocked) == plan
-  deck = decks.write(plant, plan)
-  expect text(plant, stocked, plan, deck, true) == text(plant, order, plan, deck, true)
+  expect planning.make(plant, stocked) == made.plan
+  expect text(plant, stocked, made.plan, made.deck, by_scale: true)
+    == text(plant, order, made.plan, made.deck, by_scale: true)
 }
 
 test "scales that share a name keep their own places in the table by scale" {
