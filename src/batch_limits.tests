@@ -1,14 +1,14 @@
 import ./order { Order }
 import ./samples { codes, dedicated_plant, sample_order }
-import ./weights { Load }
+import ./weights { InputWeight }
 
-fn check_order(plant: Plant, order: Order, hand_max_kg: Load?, bowl_min_kg: Load?) {
+fn check_order(plant: Plant, order: Order, hand_max_kg: InputWeight?, bowl_min_kg: InputWeight?) {
   limited = Plant { ..plant, hand_max_kg, bowl_min_kg }
   check(limited, planning.make(limited, order))
 }
 
 // The sample's batches have 3.5, 3.5 and 3.4 g by hand, and weigh from 149.9875 to 149.9374 kg.
-fn check_sample(hand_max_kg: Load?, bowl_min_kg: Load?) {
+fn check_sample(hand_max_kg: InputWeight?, bowl_min_kg: InputWeight?) {
   check_order(dedicated_plant(), sample_order(), hand_max_kg, bowl_min_kg)
 }
 

@@ -5,7 +5,7 @@
 // target in whole steps of a scale.
 import json { Json }
 import ./card { IngredientCode, Product }
-import ./weights { Load, Milligrams }
+import ./weights { InputWeight, Milligrams }
 
 pub type FourPlaces = Decimal(4)
 pub type Percent = FourPlaces where 0 <= it <= 1000, "must be 0 to 1000"
@@ -22,12 +22,17 @@ pub data Ingredient {
     in_starter <= percent, "in_starter can't be more than percent, which includes it"
 
 // `have_kg` is what's in the tub. If it's left out, there's enough.
-pub data Starter { code: IngredientCode, name: Text, have_kg: Load? = none }
+pub data Starter { code: IngredientCode, name: Text, have_kg: InputWeight? = none }
 
 // There are only this many ingredient codes.
 pub type Ingredients = List<Ingredient> where 1 <= it.size <= 4095, "must list 1 to 4095"
 
-pub data Order { product: Product, dough_kg: Load, starter: Starter?, ingredients: Ingredients }
+pub data Order {
+  product: Product,
+  dough_kg: InputWeight,
+  starter: Starter?,
+  ingredients: Ingredients,
+}
   where ingredients.sum(item => if item.flour { item.percent.units } else { 0 }) == 1_000_000,
     "the flours must add up to 100 percent",
     ingredients.all(item => ingredients.count(other => other.code == item.code) == 1),

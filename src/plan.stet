@@ -109,7 +109,7 @@ pub fn make(plant: Plant, order: Order) -> Plan {
   claim if fails :too_many_top_ups(_, _, _) { has_too_many_top_ups(plant, order) }
   claim if fails :too_many_batches { needs_at_least(plant, order, 65_536) }
   claim if fails :too_light(name, batches) {
-    needs_at_least(plant, order, batches) and has_trace(plant, order, name, batches)
+    needs_at_least(plant, order, batches) and has_unweighable_dose(plant, order, name, batches)
   }
 
   in_recipe = order.things_to_dose()
@@ -185,7 +185,7 @@ fn in_batches(plant: Plant, order: Order, allowed: Allowed, batches: BatchNumber
   claim if fails problem {
     problem is :too_light(name, count)
       and count == batches
-      and has_trace(plant, order, name, batches)
+      and has_unweighable_dose(plant, order, name, batches)
   }
 
   claim if succeeds {
@@ -224,7 +224,7 @@ fn fresh_lines(
   claim if fails problem {
     problem is :too_light(name, count)
       and count == batches
-      and has_trace(plant, order, name, batches)
+      and has_unweighable_dose(plant, order, name, batches)
   }
 
   claim if succeeds {

@@ -1,9 +1,9 @@
 import ./order { Ingredient, Percent, Starter }
 import ./samples { codes, dedicated_plant, sample_order, sample_plant }
 import ./sketches { having }
-import ./weights { Kilograms, Load }
+import ./weights { InputWeight, Kilograms }
 
-fn plain_order(dough_kg: Load, extras: [Percent]) -> Order {
+fn plain_order(dough_kg: InputWeight, extras: [Percent]) -> Order {
   var ingredients: List<Ingredient> = [
     Ingredient { code: 1, name: "flour", percent: 100, flour: true },
   ]

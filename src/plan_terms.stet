@@ -166,7 +166,7 @@ spec fn is_unweighable(plant: Plant, allowed: [Scale], weight: Int, batches: Int
 
 // Whether there's too little to weigh of the starter, the fresh ingredient or the top-up of this
 // name.
-spec fn has_trace(plant: Plant, order: Order, name: Str, batches: Int) -> Bool {
+spec fn has_unweighable_dose(plant: Plant, order: Order, name: Str, batches: Int) -> Bool {
   (order.starter is some(starter)
       and starter.name == name
       and is_unweighable(
@@ -188,7 +188,7 @@ spec fn has_trace(plant: Plant, order: Order, name: Str, batches: Int) -> Bool {
           order.spec_is_short_of_starter() and any starter: Line {
             starter.weighs_starter(plant, order, batches)
               and starter.needs_top_up(plant, order, item, batches)
-              and starter.leaves_trace(plant, order, item, batches)
+              and starter.leaves_unweighable_top_up(plant, order, item, batches)
           }
         }
     }
@@ -207,7 +207,7 @@ spec fn Line.falls_short(self, order: Order) -> Bool {
 }
 
 // Whether what this starter doesn't bring of an ingredient is too light to weigh.
-spec fn Line.leaves_trace(
+spec fn Line.leaves_unweighable_top_up(
   self,
   plant: Plant,
   order: Order,
@@ -228,7 +228,7 @@ spec fn Line.needs_top_up(
 ) -> Bool {
   @falls_short(order)
     and (order.fresh_needed(item, milligrams(self)) >= @scale.step_g.units
-      or not @leaves_trace(plant, order, item, batches))
+      or not @leaves_unweighable_top_up(plant, order, item, batches))
 }
 
 pub spec fn Line.is_well_placed(self, plant: Plant, order: Order, batches: Int) -> Bool {

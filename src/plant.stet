@@ -1,9 +1,9 @@
 // The mixer's bowl and scales, and which scale an ingredient goes on.
 import json { Json }
-import ./card { BatchNumber, DoseSteps, IngredientCode, ScaleNumber, max_dose_steps }
+import ./card { BatchNumber, IngredientCode, ScaleNumber, max_dose_steps }
 import ./order { Order }
 import ./shares
-import ./weights { Grams, Kilograms, Load, Milligrams }
+import ./weights { Grams, InputWeight, Kilograms, Milligrams }
 
 const hand_number = 0
 
@@ -22,8 +22,8 @@ pub data Scale {
   number: ScaleNumber,
   name: Text,
   step_g: Step,
-  min_kg: Load,
-  max_kg: Load,
+  min_kg: InputWeight,
+  max_kg: InputWeight,
   only: Codes? = none,
   barred: Codes? = none,  // The file calls it `never`, which is a reserved word.
 }
@@ -39,11 +39,11 @@ pub data Scale {
 pub Scale is Json { barred as "never" }
 
 pub data Plant {
-  bowl_kg: Load,
+  bowl_kg: InputWeight,
   hand_step_g: Step,
   scales: List<Scale>,
-  hand_max_kg: Load? = none,
-  bowl_min_kg: Load? = none,
+  hand_max_kg: InputWeight? = none,
+  bowl_min_kg: InputWeight? = none,
 }
   where scales.all(scale => scale.number != hand_number), "scale 0 is kept for hand additions",
     scales.all(scale => scales.count(other => other.number == scale.number) == 1),

@@ -1,5 +1,8 @@
-// The rules in NOTES.md, said of what the old reader sees on an order's cards. They mention no
-// plan, so they'd still mean the same under another planner. None of this is built.
+// Rules 1 to 5 and 7 to 9 in NOTES.md, said of what the old reader sees on an order's cards. They
+// mention no plan, so they'd still mean the same under another planner. None of this is built.
+//
+// Rule 6 is claimed in deck.stet and main.stet, and rule 12 in plan.stet. Rules 10 and 11 are only
+// tested, in sheet.tests.
 part rules_proof
 
 import ./batch_limits

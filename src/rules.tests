@@ -1,5 +1,5 @@
-// Tries the rules in NOTES.md on generated plants and orders, judging only by what the old reader
-// sees on the cards. The arithmetic is written from the spec, and shares none of the planner's.
+// Tries the rules about cards on generated plants and orders, judging only by what the old reader
+// sees on them. The arithmetic is written from the spec, and shares none of the planner's.
 import ./batch_limits
 import ./deck
 import ./model

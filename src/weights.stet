@@ -7,7 +7,8 @@ pub type Milligrams = Int where 0 <= it <= max_milligrams
 pub type Grams = Decimal(3)
 pub type Kilograms = Decimal(6)
 
-pub type Load = Kilograms where 0 < it <= 1_000_000, "must be above 0, and at most 1000000"
+// Any weight in kilograms that a plant's or an order's file gives.
+pub type InputWeight = Kilograms where 0 < it <= 1_000_000, "must be above 0, and at most 1000000"
 
 // Shows a weight in kilograms, or in grams if it's less than one.
 pub fn show(milligrams: Int) -> Text {
