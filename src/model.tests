@@ -1,5 +1,5 @@
-// A slow planner for the tests to compare with. It's written from NOTES.md and shares no code with
-// the real one. It tries every scale and every batch, and works in milligrams.
+// A slow planner for the tests to compare with. It's written from README.md and NOTES.md, and
+// shares no code with the real one. It tries every scale and every batch, and works in milligrams.
 import ./old_cards { View, Weighing }
 import ./order { Order }
 import ./plant { Plant, Scale }
