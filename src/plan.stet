@@ -235,6 +235,8 @@ fn fresh_lines(
     every line in result { line.is_well_placed(plant, order, batches) }
   }
 
+  claim if succeeds { have_recipe_count(result, order.ingredients) }
+
   parts = order.parts()
   dosed = starter?.weight() else 0
   shortfall = order.starter_in_recipe() - dosed
@@ -242,6 +244,7 @@ fn fresh_lines(
   for at, item in order.ingredients {
     invariant are_fresh_lines(lines, plant, order, order.ingredients[..at], starter, batches)
     invariant every line in lines { line.is_well_placed(plant, order, batches) }
+    invariant have_recipe_count(lines, order.ingredients[..at])
 
     need = Need {
       code: item.code,

@@ -110,6 +110,12 @@ spec fn Plan.fits_on_cards_without_top_ups(self) -> Bool {
   every number in 1..=@batches { @recipe_loads(number) <= 12 }
 }
 
+// Whether, top-ups aside, there are as many lines as ingredients that aren't all in the starter.
+spec fn have_recipe_count(lines: [Line], items: [Ingredient]) -> Bool {
+  lines.size - lines.count(line => line.is_top_up)
+    == items.count(item => item.in_starter < item.percent)
+}
+
 // Whether the lines are the recipe's things to dose and the top-ups, which take a shortage.
 spec fn Plan.counts_top_ups(self, order: Order) -> Bool {
   top_ups = @fresh.count(line => line.is_top_up)
