@@ -130,7 +130,7 @@ pub fn make(plant: Plant, order: Order) -> Plan {
     if plan.starter is some(starter)
         and things > max_doses
         and plan.fits_card(with_top_ups: false) {
-      top_ups = plan.fresh.filter(line => line.is_top_up).map(line => line.name)
+      top_ups = plan.fresh.filter_map(line => if line.is_top_up { copy line.name } else { none })
       fail Problem.too_many_top_ups(things, starter.name, top_ups)
     }
   }
